@@ -1,0 +1,112 @@
+// The scans that haven't been acknowledged yet, in order for each parcel. This is all that's saved,
+// and it only changes by `apply`, both as the worker runs and as it reads its journal back.
+import bytes { Bytes }
+import ./scans { Scan }
+
+// A parcel is parked once the service has rejected its first scan this many times.
+pub const max_rejections = 3
+
+pub data Rejection { reason: Text, at: Moment }
+
+pub type Change =
+  | added(Scan)
+  | acknowledged(parcel: Text, scan_id: Text)
+  | rejected(parcel: Text, Rejection)
+  | released(parcel: Text)
+
+pub Change is Bytes
+
+pub fn Change.parcel(self) -> Str {
+  match self {
+    :added(scan) => scan.parcel
+    :acknowledged(parcel, _) | :rejected(parcel, _) | :released(parcel) => parcel
+  }
+}
+
+// One parcel's scans, oldest first, and the rejections of the oldest since it was last released.
+pub data Lane { scans: Deque<Scan> = Deque(), rejections: List<Rejection> = [] }
+
+pub fn Lane.is_parked(self) -> Bool { @rejections.size >= max_rejections }
+
+pub type Backlog { pub readonly lanes: Map<Text, Lane> = Map() }
+  claim every parcel, lane in @lanes {
+    lane.scans.size > 0 and every scan in lane.scans.items() { scan.parcel == parcel }
+  }
+
+pub fn Backlog.new() -> Backlog { Backlog {} }
+
+pub spec fn Backlog.scans_of(self, parcel: Str) -> [Scan] {
+  if @lanes.get(parcel) is some(lane) { lane.scans.items() } else { [] }
+}
+
+pub spec fn Backlog.rejection_count(self, parcel: Str) -> Int {
+  if @lanes.get(parcel) is some(lane) { lane.rejections.size } else { 0 }
+}
+
+// Returns false, and changes nothing, if the change is about a scan that isn't first in line.
+pub fn Backlog.apply(edit self, change: Change) -> Bool {
+  spec name = change.parcel()
+  spec before = (old self).scans_of(name)
+
+  claim result == match change {
+    :added(_) => true
+    :acknowledged(_, id) => before.size > 0 and before[0].id == id
+    :rejected(_, _) | :released(_) => before.size > 0
+  }
+
+  // A scan joins at the back, and only leaves from the front, when it's acknowledged.
+  claim @scans_of(name) == match change {
+    :added(scan) => before + [scan]
+    :acknowledged(_, _) if result => before[1..]
+    else => before
+  }
+
+  claim @rejection_count(name) == match change {
+    :rejected(_, _) if result => (old self).rejection_count(name) + 1
+    :acknowledged(_, _) | :released(_) if result => 0
+    else => (old self).rejection_count(name)
+  }
+
+  claim every other: Text {
+    other == name or @lanes.get(other) == (old @lanes).get(other)
+  }
+
+  match change {
+    :added(scan) => @lanes.get_or_insert(scan.parcel, Lane {}).scans.push_back(scan)
+    :acknowledged(parcel, id) => {
+      edit lane = @lanes.get(parcel) else return false
+      if lane.scans[0].id != id { return false }
+      lane.scans.pop_front()
+      lane.rejections.clear()
+      if lane.scans.is_empty() { @lanes.swap_remove(parcel) }
+    }
+    :rejected(parcel, rejection) => {
+      edit lane = @lanes.get(parcel) else return false
+      lane.rejections.push(rejection)
+    }
+    :released(parcel) => {
+      edit lane = @lanes.get(parcel) else return false
+      lane.rejections.clear()
+    }
+  }
+
+  true
+}
+
+pub fn Backlog.is_parked(self, parcel: Str) -> Bool {
+  @lanes.get(parcel) is some(lane) and lane.is_parked()
+}
+
+pub fn Backlog.scan_count(self) -> Int {
+  var count = 0
+  for _, lane in @lanes { count += lane.scans.size }
+  count
+}
+
+// Passes on a series of changes that builds this backlog from an empty one.
+pub fn Backlog.rebuild(self, emit: fn(Change)) {
+  for parcel, lane in @lanes {
+    for scan in lane.scans { emit(:added(scan)) }
+    for rejection in lane.rejections { emit(:rejected(parcel, rejection)) }
+  }
+}
