@@ -1,0 +1,183 @@
+// Decides which scan goes out next, and what follows from the service's answer. It uses no ports:
+// the worker tells it the time, makes the calls and saves the changes.
+import backoff
+import ./backlog { Backlog, Change, Rejection, max_rejections }
+import ./scans { Scan }
+
+const first_wait = 1s
+const longest_wait = 1m
+
+// How a call ended. `unavailable` is anything but the service's own verdict on the scan.
+pub type Outcome = acknowledged | rejected(Rejection) | unavailable(reason: Text)
+
+// When a parcel's first scan may go out, and how many calls with it have failed in this run.
+data Turn { parcel: Text, due: MonotonicTime, failures: Int }
+
+fn is_sooner(a: Turn, b: Turn) -> Bool { a.due < b.due }
+
+// A parcel that's parked or waiting for a retry doesn't occupy a sender.
+pub type Dispatcher {
+  pub readonly backlog: Backlog,
+  pub readonly unsaved: List<Change>,  // what has happened to the backlog since it was last saved
+  senders: Size,
+  turns: Heap<Turn>,
+  in_flight: Map<Text, Turn>,
+}
+  // Every parcel that has scans and isn't parked is either in flight or has exactly one turn to
+  // come, and no other parcel is. So none is forgotten, and none is sent by two senders at once.
+  claim every parcel: Text {
+    turn_count(@turns, parcel) + Int(@in_flight.has(parcel)) == Int(is_sendable(@backlog, parcel))
+  }
+  claim is_heap(@turns.items(), is_sooner)
+  claim @in_flight.size <= @senders
+
+spec fn turn_count(turns: Heap<Turn>, parcel: Str) -> Int {
+  turns.items().count(turn => turn.parcel == parcel)
+}
+
+spec fn is_sendable(pending: Backlog, parcel: Str) -> Bool {
+  pending.scans_of(parcel).size > 0 and pending.rejection_count(parcel) < max_rejections
+}
+
+// Takes up a saved backlog, all of which is due at once unless it's parked.
+pub fn Dispatcher.new(take saved: Backlog, senders: Size, now: MonotonicTime) -> Dispatcher {
+  claim result.backlog == old saved and result.in_flight.is_empty()
+
+  var turns = Heap<Turn>()
+  for parcel, lane in saved.lanes {
+    if not lane.is_parked() {
+      turns.push(Turn { parcel, due: now, failures: 0 }, is_sooner)
+    }
+  }
+
+  Dispatcher { backlog: saved, unsaved: [], senders, turns, in_flight: Map() }
+}
+
+pub fn Dispatcher.add(edit self, scan: Scan, now: MonotonicTime) {
+  claim @backlog.scans_of(scan.parcel) == (old @backlog).scans_of(scan.parcel) + [scan]
+  claim @backlog.rejection_count(scan.parcel) == (old @backlog).rejection_count(scan.parcel)
+  claim changes_only(scan.parcel, old @backlog, @backlog)
+  claim @in_flight == old @in_flight
+
+  if not @backlog.lanes.has(scan.parcel) {
+    @turns.push(Turn { parcel: scan.parcel, due: now, failures: 0 }, is_sooner)
+  }
+
+  record(edit @backlog, edit @unsaved, :added(scan))
+}
+
+// Returns a scan to send, if one is due and a sender is free. It's in flight until `finish`.
+pub fn Dispatcher.start_next(edit self, now: MonotonicTime) -> Scan? {
+  // It's the oldest scan that its parcel has left, and that parcel is neither busy nor parked.
+  claim if result is some(scan) {
+    @backlog.scans_of(scan.parcel).first() == scan
+      and not (old @in_flight).has(scan.parcel)
+      and @backlog.rejection_count(scan.parcel) < max_rejections
+  }
+
+  // Nothing holds up a parcel but its own wait, and the calls that are in flight.
+  claim (result is not none)
+    == old (@in_flight.size < @senders and any turn in @turns.items() { turn.due <= now })
+
+  claim every parcel: Text {
+    @in_flight.has(parcel) == ((old @in_flight).has(parcel) or result?.parcel == parcel)
+  }
+
+  claim @backlog == old @backlog
+
+  if (try @next_due()) > now { return none }
+  turn = @turns.pop(is_sooner) else panic("a turn is due")
+  scan = copy @backlog.lanes[turn.parcel].scans[0]
+  @in_flight[scan.parcel] = turn
+  scan
+}
+
+// Takes the outcome of the call that's in flight for this parcel. `chance` is a random number,
+// which spreads out the retries of calls that failed together.
+pub fn Dispatcher.finish(
+  edit self,
+  parcel: Str,
+  outcome: Outcome,
+  now: MonotonicTime,
+  chance: Int,
+) {
+  require @in_flight.has(parcel)
+  spec before = old @backlog
+
+  // Only an acknowledgment removes a scan, and only a rejection counts toward parking.
+  claim match outcome {
+    :acknowledged => @backlog.scans_of(parcel) == before.scans_of(parcel)[1..]
+      and @backlog.rejection_count(parcel) == 0
+    :rejected(_) => @backlog.scans_of(parcel) == before.scans_of(parcel)
+      and @backlog.rejection_count(parcel) == before.rejection_count(parcel) + 1
+    :unavailable(_) => @backlog == before and is_sendable(@backlog, parcel)
+  }
+
+  claim changes_only(parcel, before, @backlog)
+  claim every other: Text {
+    @in_flight.has(other) == (other != parcel and (old @in_flight).has(other))
+  }
+
+  turn = @in_flight.swap_remove(parcel) else panic("the parcel is in flight")
+  match outcome {
+    :acknowledged => {
+      id = copy @backlog.lanes[parcel].scans[0].id
+      record(edit @backlog, edit @unsaved, :acknowledged(parcel, id))
+    }
+    :rejected(rejection) => record(edit @backlog, edit @unsaved, :rejected(parcel, rejection))
+    :unavailable(_) => {}
+  }
+
+  if not @backlog.lanes.has(parcel) or @backlog.is_parked(parcel) { return }
+  next = if outcome is :acknowledged {
+    Turn { parcel, due: now, failures: 0 }
+  } else {
+    failures = turn.failures + 1
+    Turn { parcel, due: now + retry_wait(failures, chance), failures }
+  }
+
+  @turns.push(next, is_sooner)
+}
+
+// Gives a parked parcel a fresh start, from the scan that was rejected.
+pub fn Dispatcher.release(edit self, parcel: Str, now: MonotonicTime) {
+  require @backlog.is_parked(parcel)
+  claim @backlog.scans_of(parcel) == (old @backlog).scans_of(parcel)
+  claim @backlog.rejection_count(parcel) == 0
+  claim changes_only(parcel, old @backlog, @backlog)
+  claim @in_flight == old @in_flight
+
+  record(edit @backlog, edit @unsaved, :released(parcel))
+  @turns.push(Turn { parcel, due: now, failures: 0 }, is_sooner)
+}
+
+// When `start_next` will have a scan, or none if no scan is waiting or no sender is free.
+pub fn Dispatcher.next_due(self) -> MonotonicTime? {
+  if @in_flight.size < @senders { @turns.peek()?.due } else { none }
+}
+
+// True if all that's left, if anything, is parked.
+pub fn Dispatcher.is_idle(self) -> Bool {
+  claim result == every parcel: Text { not is_sendable(@backlog, parcel) }
+
+  prove if @in_flight.size > 0 { is_sendable(@backlog, @in_flight.key_at(0)) }
+  prove if @turns.peek() is some(turn) { is_sendable(@backlog, turn.parcel) }
+  @in_flight.is_empty() and @turns.is_empty()
+}
+
+pub fn Dispatcher.mark_saved(edit self) { @unsaved.clear() }
+
+spec fn changes_only(parcel: Str, before: Backlog, after: Backlog) -> Bool {
+  every other: Text {
+    other == parcel or after.lanes.get(other) == before.lanes.get(other)
+  }
+}
+
+fn record(edit pending: Backlog, edit unsaved: List<Change>, take change: Change) {
+  if not pending.apply(change) { panic("the dispatcher's changes are about first scans") }
+  unsaved.push(change)
+}
+
+fn retry_wait(failures: Int, chance: Int) -> Duration {
+  backoff.with_jitter(backoff.delay_after(failures, first_wait, longest_wait), chance)
+}

@@ -1,0 +1,109 @@
+import ./samples { Parcel, scan }
+
+const start = MonotonicTime.distant_past()
+const refusal = Outcome.rejected(Rejection { reason: "unknown parcel", at: Moment.epoch() })
+const outage = Outcome.unavailable("timed out")
+
+fn dispatcher_with(senders: Size, queued: [Scan]) -> Dispatcher {
+  var dispatcher = Dispatcher.new(Backlog.new(), senders, start)
+  for each_scan in queued { dispatcher.add(each_scan, start) }
+  dispatcher
+}
+
+// Sends the next scan as soon as it's due, and returns when that was.
+fn Dispatcher.call(edit self, outcome: Outcome, chance: Int = 0) -> MonotonicTime {
+  now = @next_due() else panic("nothing is waiting")
+  sent = @start_next(now) else panic("nothing is due")
+  @finish(sent.parcel, outcome, now, chance)
+  now
+}
+
+test "waits double from a second up to a minute, less up to half" (chance: Int) {
+  var dispatcher = dispatcher_with(1, [scan("a", 1), scan("a", 2)])
+  for full_wait in [1s, 2s, 4s, 8s, 16s, 32s, 1m, 1m] {
+    failed_at = dispatcher.call(outage, chance)
+    expect dispatcher.next_due() is some(due) and full_wait / 2 <= due - failed_at <= full_wait
+  }
+
+  // The next scan doesn't inherit the wait.
+  acknowledged_at = dispatcher.call(:acknowledged)
+  expect dispatcher.call(outage, chance) == acknowledged_at
+  expect dispatcher.next_due() is some(due) and due - acknowledged_at <= 1s
+}
+
+test "outages neither count as rejections nor wipe them out" {
+  var dispatcher = dispatcher_with(1, [scan("a", 1)])
+  for _ in 0..3 {
+    for _ in 0..1000 { _ = dispatcher.call(outage) }
+    expect not dispatcher.backlog.is_parked("a")
+    _ = dispatcher.call(refusal)
+  }
+
+  expect dispatcher.backlog.is_parked("a") and dispatcher.is_idle()
+}
+
+// ## A model, written from the spec
+
+type Step = add | acknowledge | reject | time_out | release | restart
+
+type Model {
+  unacknowledged: List<Scan> = [],
+  in_flight: Set<Text> = Set(),
+  rejections: Map<Text, Int> = Map(),
+}
+
+fn Model.is_parked(self, parcel: Str) -> Bool { @rejections.get(parcel) == 3 }
+
+fn Model.may_send(self, candidate: Scan) -> Bool {
+  @unacknowledged.first_where(other => other.parcel == candidate.parcel) == candidate
+    and not @in_flight.has(candidate.parcel)
+    and not @is_parked(candidate.parcel)
+}
+
+test "it sends all that the spec allows and nothing else" (steps: List<(Parcel, Step)>) {
+  var dispatcher = dispatcher_with(2, []), model = Model {}, saved = Backlog.new(), now = start
+  for number, (which, step) in steps {
+    parcel = which.name
+    match step {
+      :add => {
+        dispatcher.add(scan(parcel, number), now)
+        model.unacknowledged.push(scan(parcel, number))
+      }
+      :acknowledge => if model.in_flight.swap_remove(parcel) {
+        dispatcher.finish(parcel, :acknowledged, now, number)
+        first = model.unacknowledged.find_where(other => other.parcel == parcel)
+        model.unacknowledged.remove(first else panic("a scan was in flight"))
+        model.rejections.swap_remove(parcel)
+      }
+      :reject => if model.in_flight.swap_remove(parcel) {
+        dispatcher.finish(parcel, refusal, now, number)
+        model.rejections.increment(parcel)
+      }
+      :time_out => if model.in_flight.swap_remove(parcel) {
+        dispatcher.finish(parcel, outage, now, number)
+      }
+      :release => if model.is_parked(parcel) {
+        dispatcher.release(parcel, now)
+        model.rejections.swap_remove(parcel)
+      }
+      :restart => {
+        dispatcher = Dispatcher.new(saved, 2, now)
+        model.in_flight.clear()
+      }
+    }
+
+    for change in dispatcher.unsaved { expect saved.apply(change) }
+    dispatcher.mark_saved()
+    expect saved.lanes == dispatcher.backlog.lanes
+    expect saved.scan_count() == model.unacknowledged.size
+
+    now += 1m  // Every wait is over by then.
+    while dispatcher.start_next(now) is some(sent) {
+      expect model.may_send(sent)
+      model.in_flight.add(sent.parcel)
+    }
+
+    expect model.in_flight.size == 2 or not model.unacknowledged.any(left => model.may_send(left))
+    expect dispatcher.is_idle() == model.unacknowledged.all(left => model.is_parked(left.parcel))
+  }
+}
