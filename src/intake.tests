@@ -1,0 +1,27 @@
+import system { FakeLog }
+import ./samples { line, scan }
+
+with Log = FakeLog.new()
+
+test "it makes no difference where the input is cut into chunks" (size: u8) {
+  input = line("ä", 1) + "\n" + line("b", 1).replace("\n", "\r\n") + line("ä", 2).trim()
+  var intake = Intake.new(), found = List<Scan>()
+  for chunk in input.bytes.chunks(Int(size) + 1) { found.append(intake.accept(:ok(chunk))) }
+  expect found == [scan("ä", 1), scan("b", 1)]
+  expect intake.accept(:closed) == [scan("ä", 2)]
+  expect intake.state is :ended and intake.skipped_lines == 0
+}
+
+test "a bad line is reported, and costs no other line" (noise: List<u8>) {
+  var intake = Intake.new()
+  bad = concat(["?", noise.filter(byte => byte != '\n'), "\n"])
+  expect intake.accept(:ok(concat([line("a", 1), bad, line("a", 2)])))
+    == [scan("a", 1), scan("a", 2)]
+  expect intake.skipped_lines == 1 and Log.lines[0].contains("skipped line 2")
+}
+
+test "a failed read isn't taken for the end of the input" {
+  var intake = Intake.new()
+  expect intake.accept(:canceled).is_empty() and intake.state is :open
+  expect intake.accept(:failed(:other)).is_empty() and intake.state is :broken
+}
