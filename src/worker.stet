@@ -1,0 +1,145 @@
+// The running worker. One loop owns all the state, and the senders only make the calls.
+import client
+import queue
+import tasks
+import ./dispatch { Dispatcher, Outcome }
+import ./intake { Intake }
+import ./journal { Journal }
+import ./scans { Scan }
+import ./tracking
+
+const chunk_bytes = 64 << 10
+
+data Answer { parcel: Text, outcome: Outcome }
+
+// Each queue has room for all the calls that can be in flight, so nothing ever waits to be put.
+shared port Calls = queue.Queue<Scan> { handle }
+shared port Answers = queue.Queue<Answer> { handle }
+
+fn calls(take request: queue.Request<Scan>) -> queue.Response<Scan> { Calls.handle(request) }
+
+fn answers(take request: queue.Request<Answer>) -> queue.Response<Answer> {
+  Answers.handle(request)
+}
+
+// How a run ended.
+pub data Summary {
+  delivered: Int,
+  kept: Int,
+  parked_parcels: Int,
+  skipped_lines: Int,
+  input: intake.State,
+}
+
+type Worker {
+  journal: Journal,
+  dispatcher: Dispatcher,
+  intake: Intake,
+  delivered: Int = 0,
+  outage: Text? = none,  // why calls have been failing, so that it's logged only once
+}
+
+// Forwards scans until the input has ended and all that's left is parked.
+pub fn run(folder: Path, service: tracking.Service, senders: Size) -> Summary {
+  (log, saved) = journal.open(folder)
+  dispatcher = Dispatcher.new(saved, senders, Clock.monotonic())
+  var worker = Worker { journal: log, dispatcher, intake: Intake.new() }
+
+  with Calls = queue.Queue<Scan>.new(senders),
+      Answers = queue.Queue<Answer>.new(senders),
+      Http = client.new_pool(quiet: true) {
+    tasks.cancel_when(
+      () => worker.work(),
+      () => tasks.each_index(senders, _ => send_scans(service)),
+    )
+  }
+
+  worker.summary()
+}
+
+fn send_scans(service: tracking.Service) {
+  while queue.pop(calls) is :ok(scan) {
+    answer = Answer { parcel: scan.parcel, outcome: service.send(scan) }
+    if not queue.try_put(answers, answer) { panic("there's room for every call's answer") }
+  }
+}
+
+// Each round saves before it sends. So a scan is on disk before it first goes out, and so is the
+// acknowledgment of the one before it.
+fn Worker.work(edit self) {
+  while @intake.state is :open or not @dispatcher.is_idle() {
+    @start_calls()
+    @take_input(@wait_for_news())
+    @take_answers()
+    @save()
+  }
+}
+
+fn Worker.start_calls(edit self) {
+  now = Clock.monotonic()
+  while @dispatcher.start_next(now) is some(scan) {
+    if not queue.try_put(calls, scan) { panic("there's room for every call in flight") }
+  }
+}
+
+// Waits for input, an answer or the next retry. Returns the read, which may have been canceled.
+fn Worker.wait_for_news(self) -> Stdin.read {
+  is_reading = @intake.state is :open
+  pause = if @dispatcher.next_due() is some(due) { due - Clock.monotonic() } else { forever }
+  (input, _, _) = tasks.race(
+    () => read_input(is_reading),
+    () => queue.wait_for_item(answers),
+    () => tasks.sleep(pause),
+  )
+  input
+}
+
+fn read_input(is_reading: Bool) -> Stdin.read {
+  if is_reading { return Stdin.read(chunk_bytes) }
+  _ = tasks.sleep(forever)
+  :canceled
+}
+
+fn Worker.take_input(edit self, take input: Stdin.read) {
+  now = Clock.monotonic()
+  for scan in @intake.accept(input) { @dispatcher.add(scan, now) }
+}
+
+fn Worker.take_answers(edit self) {
+  for answer in queue.drain(answers) {
+    @dispatcher.finish(answer.parcel, answer.outcome, Clock.monotonic(), Random.below(1 << 30))
+    @report(answer)
+  }
+}
+
+fn Worker.report(edit self, answer: Answer) {
+  match answer.outcome {
+    :acknowledged => @delivered += 1
+    :rejected(rejection) => if @dispatcher.backlog.is_parked(answer.parcel) {
+      Log.line("parked {answer.parcel}: {rejection.reason}")
+    }
+    :unavailable(reason) => {
+      if @outage != reason { Log.line("calls are failing, and will be retried: {reason}") }
+      @outage = reason
+      return
+    }
+  }
+
+  if @outage.take() is not none { Log.line("the service is answering again") }
+}
+
+fn Worker.save(edit self) {
+  if @dispatcher.unsaved.is_empty() { return }
+  @journal.save(@dispatcher.unsaved, @dispatcher.backlog)
+  @dispatcher.mark_saved()
+}
+
+fn Worker.summary(self) -> Summary {
+  Summary {
+    delivered: @delivered,
+    kept: @dispatcher.backlog.scan_count(),
+    parked_parcels: @dispatcher.backlog.lanes.count((_, lane) => lane.is_parked()),
+    skipped_lines: @intake.skipped_lines,
+    input: @intake.state,
+  }
+}
