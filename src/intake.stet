@@ -3,7 +3,8 @@ import streams
 import system
 import ./scans { Scan }
 
-pub type State = open | ended | broken
+// `stopped` means that the worker shut down before the input ended.
+pub type State = open | ended | broken | stopped
 
 pub type Intake {
   pub readonly state: State = :open,
@@ -24,6 +25,14 @@ pub fn Intake.accept(edit self, take result: Stdin.read) -> List<Scan> {
   }
 
   @scans_in([])  // The last line needn't end in a newline.
+}
+
+// Ends the input early. Half a line is treated as a last line, so it's reported if it isn't a scan.
+pub fn Intake.stop(edit self) -> List<Scan> {
+  @state = :stopped
+  found = @scans_in([])
+  Log.line("stopped reading after line {@lines.number}")
+  found
 }
 
 fn Intake.break_off(edit self, reason: LogLine) {

@@ -4,6 +4,7 @@
 import cli
 import io
 import settings
+import sockets
 import ./tracking
 import ./worker
 
@@ -25,24 +26,30 @@ Run is cli.Cli { state as "--state FOLDER", url as "--url URL" }
 // Each sender needs a connection, and many systems allow a process only 1,024 open files.
 type Senders = Int where 1 <= it <= 1000
 
+// How long a shutdown may take before the process is ended regardless.
+const grace = 30s
+
 const failed: u8 = 1
 const needs_attention: u8 = 3
 
 fn run(options: Run) -> u8 {
   url = settings.parse_url(options.url.setting()) else return refuse("--url isn't an HTTP address")
   service = tracking.at(url) catch e { return refuse("--url can't be used: {e}") }
-  summary = worker.run(options.state.path(), service, options.senders) catch e {
+  (summary, signal) = sockets.until_signal([:term, :int, :hup], grace, () => {
+    worker.run(options.state.path(), service, options.senders)
+  }) catch e {
     return io.report(failed, "forwarder: {e}")
   }
 
   Log.line(
     "scans delivered: {summary.delivered}, scans kept: {summary.kept}, parcels parked: {summary.parked_parcels}, lines skipped: {summary.skipped_lines}"
   )
-  exit_code(summary)
+  exit_code(summary, was_stopped: signal is not none)
 }
 
-fn exit_code(summary: worker.Summary) -> u8 {
+fn exit_code(summary: worker.Summary, was_stopped: Bool) -> u8 {
   if summary.input is :broken { return failed }
+  if was_stopped { return 0 }  // A supervisor would take anything else for a failed stop.
   if summary.parked_parcels > 0 or summary.skipped_lines > 0 { needs_attention } else { 0 }
 }
 

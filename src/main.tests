@@ -192,3 +192,70 @@ test "bad options are refused" {
     expect run_command("{run_arguments()} --senders 0").exit_code == 2
   })
 }
+
+// ## Shutting down
+
+test "scans in flight are saved, and the next start repeats them and goes on in order" {
+  at_depot(() => {
+    set_peer("tracking", :slow(5s))
+    process = start_worker("a1 a2 a3 b1")
+    wait(7s)
+    process.signal(each(:term, :int, :hup))
+    expect process.wait_for_exit(1s) == 0
+    expect process.stderr().contains("scans delivered: 2, scans kept: 2")
+    expect not process.stderr().contains("failing")
+
+    wait(5s)  // The service records a2, but nobody hears so.
+    set_peer("tracking", :ok)
+    expect forward("a4").exit_code == 0
+    expect Peers.calls.filter(call => call != "b1") == ["a1", "a2", "a2", "a3", "a4"]
+  })
+}
+
+test "input that's waiting at shutdown is saved, and half a line is reported" {
+  at_depot(() => {
+    set_peer("tracking", :down)
+    process = start_worker("a1")
+    wait(1s)
+    process.signal(:term)
+    wait(20ms)
+    process.type_text(lines("a2 b1") + `{"parcel":"c`)
+    expect process.wait_for_exit(1s) == 0 and process.stderr().contains("skipped line 4")
+
+    set_peer("tracking", :ok)
+    expect forward("").exit_code == 0 and recorded() == "a1 a2 b1"
+  })
+}
+
+test "input that never pauses doesn't hold up a shutdown" {
+  at_depot(() => {
+    process = start_worker("")
+    wait(1s)
+    process.signal(:term)
+    var written = 0
+    while process.exit_code() is none {
+      written += 1
+      expect written < 60
+      process.type_text(line("a", written))
+      wait(50ms)
+    }
+
+    // It says how far it got, and all of that was saved.
+    expect forward("").exit_code == 0 and Peers.recorded.size >= written - 1
+    expect process.stderr().contains("stopped reading after line {Peers.recorded.size}\n")
+  })
+}
+
+test "a shutdown after the input has ended keeps what's waiting for a retry" {
+  at_depot(() => {
+    set_peer("tracking", :down)
+    process = start_worker("a1 a2")
+    process.close_input()
+    wait(1m)
+    process.signal(:term)
+    expect process.wait_for_exit(1s) == 0
+
+    set_peer("tracking", :ok)
+    expect forward("").exit_code == 0 and recorded() == "a1 a2"
+  })
+}

@@ -10,6 +10,10 @@ import ./tracking
 
 const chunk_bytes = 64 << 10
 
+// At shutdown, input is read until it has been quiet for a moment, but not for long.
+const quiet_time = 100ms
+const last_reading_time = 2s
+
 data Answer { parcel: Text, outcome: Outcome }
 
 // Each queue has room for all the calls that can be in flight, so nothing ever waits to be put.
@@ -39,7 +43,8 @@ type Worker {
   outage: Text? = none,  // why calls have been failing, so that it's logged only once
 }
 
-// Forwards scans until the input has ended and all that's left is parked.
+// Forwards scans until the input has ended and all that's left is parked, or until the task is
+// canceled.
 pub fn run(folder: Path, service: tracking.Service, senders: Size) -> Summary {
   (log, saved) = journal.open(folder)
   dispatcher = Dispatcher.new(saved, senders, Clock.monotonic())
@@ -52,6 +57,7 @@ pub fn run(folder: Path, service: tracking.Service, senders: Size) -> Summary {
       () => worker.work(),
       () => tasks.each_index(senders, _ => send_scans(service)),
     )
+    tasks.uncanceled(forever, () => worker.shut_down())
   }
 
   worker.summary()
@@ -60,6 +66,7 @@ pub fn run(folder: Path, service: tracking.Service, senders: Size) -> Summary {
 fn send_scans(service: tracking.Service) {
   while queue.pop(calls) is :ok(scan) {
     answer = Answer { parcel: scan.parcel, outcome: service.send(scan) }
+    if tasks.is_canceled() and answer.outcome is :unavailable(_) { return }  // It's no outage.
     if not queue.try_put(answers, answer) { panic("there's room for every call's answer") }
   }
 }
@@ -67,12 +74,28 @@ fn send_scans(service: tracking.Service) {
 // Each round saves before it sends. So a scan is on disk before it first goes out, and so is the
 // acknowledgment of the one before it.
 fn Worker.work(edit self) {
-  while @intake.state is :open or not @dispatcher.is_idle() {
+  while not tasks.is_canceled() and (@intake.state is :open or not @dispatcher.is_idle()) {
     @start_calls()
-    @take_input(@wait_for_news())
+    @add(@intake.accept(@wait_for_news()))
     @take_answers()
     @save()
   }
+}
+
+// Scans that were in flight are on disk already. What's left to save is the last answers, and the
+// input that's still in the pipe, which would be lost with the process.
+fn Worker.shut_down(edit self) {
+  @take_answers()
+  deadline = Clock.monotonic() + last_reading_time
+  while @intake.state is :open {
+    input = tasks.limit_waits(quiet_time, () => Stdin.read(chunk_bytes))
+    is_last = input is :timed_out | :canceled or Clock.monotonic() >= deadline
+    @add(@intake.accept(input))
+    if is_last and @intake.state is :open { @add(@intake.stop()) }
+    @save()
+  }
+
+  @save()
 }
 
 fn Worker.start_calls(edit self) {
@@ -100,9 +123,9 @@ fn read_input(is_reading: Bool) -> Stdin.read {
   :canceled
 }
 
-fn Worker.take_input(edit self, take input: Stdin.read) {
+fn Worker.add(edit self, arrived: [Scan]) {
   now = Clock.monotonic()
-  for scan in @intake.accept(input) { @dispatcher.add(scan, now) }
+  for scan in arrived { @dispatcher.add(scan, now) }
 }
 
 fn Worker.take_answers(edit self) {
@@ -130,7 +153,7 @@ fn Worker.report(edit self, answer: Answer) {
 
 fn Worker.save(edit self) {
   if @dispatcher.unsaved.is_empty() { return }
-  @journal.save(@dispatcher.unsaved, @dispatcher.backlog)
+  tasks.uncanceled(forever, () => @journal.save(@dispatcher.unsaved, @dispatcher.backlog))
   @dispatcher.mark_saved()
 }
 
