@@ -1,27 +1,36 @@
 // forwarder run --state FOLDER --url URL [--senders N]
+// forwarder status --state FOLDER
+// forwarder release --state FOLDER PARCEL...
 //
 // Forwards the parcel scans on standard input to a tracking service.
 import cli
 import io
 import settings
 import sockets
+import ./operator
 import ./tracking
 import ./worker
 
 // Forwards parcel scans to a tracking service, in order for each parcel.
-data Options { command: Command }
+data Options {
+  state: cli.File,  // where unfinished work is kept
+  command: Command,
+}
 
 type Command =
-  | run(Run)  // forward the scans on standard input, one JSON object to a line
+  | run(Run)                   // forward the scans on standard input, one JSON object to a line
+  | status                     // count the unacknowledged scans, and list the parked parcels
+  | release(parcels: Parcels)  // let parked parcels be sent again
 
 data Run {
-  state: cli.File,       // where unfinished work is kept
   url: cli.Setting,      // the tracking service's address
   senders: Senders = 8,  // how many calls may be in flight at once
 }
 
-Options is cli.Cli { command as "COMMAND" }
-Run is cli.Cli { state as "--state FOLDER", url as "--url URL" }
+Options is cli.Cli { state as "--state FOLDER", command as "COMMAND" }
+Run is cli.Cli { url as "--url URL" }
+
+type Parcels = List<Text> where it.size > 0
 
 // Each sender needs a connection, and many systems allow a process only 1,024 open files.
 type Senders = Int where 1 <= it <= 1000
@@ -32,14 +41,12 @@ const grace = 30s
 const failed: u8 = 1
 const needs_attention: u8 = 3
 
-fn run(options: Run) -> u8 {
+fn run(folder: Path, options: Run) -> u8 {
   url = settings.parse_url(options.url.setting()) else return refuse("--url isn't an HTTP address")
   service = tracking.at(url) catch e { return refuse("--url can't be used: {e}") }
   (summary, signal) = sockets.until_signal([:term, :int, :hup], grace, () => {
-    worker.run(options.state.path(), service, options.senders)
-  }) catch e {
-    return io.report(failed, "forwarder: {e}")
-  }
+    worker.run(folder, service, options.senders)
+  })
 
   Log.line(
     "scans delivered: {summary.delivered}, scans kept: {summary.kept}, parcels parked: {summary.parked_parcels}, lines skipped: {summary.skipped_lines}"
@@ -55,9 +62,17 @@ fn exit_code(summary: worker.Summary, was_stopped: Bool) -> u8 {
 
 fn refuse(message: LogLine) -> u8 { cli.report(cli.invalid("forwarder", message)) }
 
+fn perform(folder: Path, command: Command) -> u8 {
+  match command {
+    :run(options) => return run(folder, options)
+    :status => operator.print_status(folder)
+    :release(parcels) => operator.release(folder, parcels)
+  }
+
+  0
+}
+
 fn main() -> u8 {
   options = cli.read<Options>("forwarder") catch e { return cli.report(e) }
-  match options.command {
-    :run(run_options) => run(run_options)
-  }
+  perform(options.state.path(), options.command) catch e { io.report(failed, "forwarder: {e}") }
 }

@@ -1,10 +1,14 @@
 // These tests run the real main against a fake tracking service, with a simulated disk, network and
 // clock. A scan is called by its parcel and its number, as in "a2".
 import json
+import sim
+import tasks
 import server/scenarios {
-  CommandResult, FakeResponse, HostProcess, PeerRequest, Peers, becomes_true, checkpoint,
-  peer_address, run_command, set_peer, start_command, wait,
+  CommandResult, FakeResponse, HostProcess, PeerRequest, Peers, becomes_true, checkpoint, main_host,
+  peer_address, read_file, run_command, set_peer, start_command, wait, write_file,
 }
+import ./journal
+import ./releases
 import ./samples { line }
 
 with scenarios, Peers = Tracker {}
@@ -257,5 +261,85 @@ test "a shutdown after the input has ended keeps what's waiting for a retry" {
 
     set_peer("tracking", :ok)
     expect forward("").exit_code == 0 and recorded() == "a1 a2"
+  })
+}
+
+// ## The operator's commands
+
+fn status() -> Text { run_command("status --state state").stdout }
+fn release(parcels: Str) -> CommandResult { run_command("release --state state {parcels}") }
+
+test "a running worker releases just the parcel that the operator names" {
+  at_depot(() => {
+    Peers.refused = Set.of(["a1", "b1"])
+    _ = start_worker("b1 a1 a2")
+    wait(10s)
+    report = status().lines()
+    expect report.size == 5 and report[0] == "scans kept: 3, parcels parked: 2"
+    expect report[1].starts_with("parked a since 2027-03-01T09:00")
+      and report[1].ends_with("holding 2")
+    expect report[2] == "  scan {samples.scan("a", 1).id} was rejected: \"unknown parcel\""
+
+    Peers.refused.clear()
+    expect release("a") == CommandResult { stdout: "release requested for a\n" }
+    wait(1m)
+    expect recorded() == "a1 a2" and status().starts_with("scans kept: 1, parcels parked: 1")
+  })
+}
+
+test "a release waits for the next start" {
+  at_depot(() => {
+    Peers.refused.add("a1")
+    expect forward("a1 a2").exit_code == 3
+    Peers.refused.clear()
+    expect release("a").exit_code == 0 and status().contains("(release requested)")
+    expect forward("").exit_code == 0 and recorded() == "a1 a2"
+    expect status() == "scans kept: 0, parcels parked: 0\n"
+  })
+}
+
+test "a request that's left over doesn't release a parcel that was parked again" {
+  at_depot(() => {
+    Peers.refused.add("a1")
+    _ = start_worker("a1")
+    wait(10s)
+    saved = main_host().run_function(() => journal.read("state"))
+    name = releases.request_name(saved.lanes["a"]) else panic("it's parked")
+    for _ in 0..2 {
+      write_file("state/releases/{name}", "")
+      wait(10s)
+      expect calls_with("a1") == 6 and read_file("state/releases/{name}") is none
+    }
+  })
+}
+
+test "nothing is released if a parcel isn't parked" {
+  at_depot(() => {
+    expect release("a").exit_code == 1  // There's no journal yet.
+    Peers.refused.add("a1")
+    _ = forward("a1 b1")
+    expect release("a b") == CommandResult {
+      exit_code: 1,
+      stderr: "forwarder: parcel b isn't parked, so nothing was released\n",
+    }
+
+    expect forward("").exit_code == 3 and calls_with("a1") == 3
+  })
+}
+
+test "operators can release and look while the worker is busy" {
+  sim.set_max_delay(50ms)  // Otherwise a task may be resumed seconds late.
+  at_depot(() => {
+    Peers.refused = Set.of(["a1", "b1"])
+    process = start_worker("a1 a2 b1")
+    wait(10s)
+    Peers.refused.clear()
+    simulate(only: [], () => {
+      process.type_text(lines("a3 c1 c2"))
+      _ = tasks.all(() => release("a"), () => release("a"), () => release("b"), () => status())
+      wait(2s)
+    })
+
+    expect recorded() == "a1 a2 a3 b1 c1 c2" and Peers.calls.size == 12
   })
 }

@@ -1,14 +1,17 @@
 // The running worker. One loop owns all the state, and the senders only make the calls.
 import client
+import io
 import queue
 import tasks
 import ./dispatch { Dispatcher, Outcome }
 import ./intake { Intake }
 import ./journal { Journal }
+import ./releases
 import ./scans { Scan }
 import ./tracking
 
 const chunk_bytes = 64 << 10
+const release_check_interval = 1s
 
 // At shutdown, input is read until it has been quiet for a moment, but not for long.
 const quiet_time = 100ms
@@ -36,10 +39,12 @@ pub data Summary {
 }
 
 type Worker {
+  folder: Path,
   journal: Journal,
   dispatcher: Dispatcher,
   intake: Intake,
   delivered: Int = 0,
+  next_release_check: MonotonicTime = MonotonicTime.distant_past(),
   outage: Text? = none,  // why calls have been failing, so that it's logged only once
 }
 
@@ -48,7 +53,7 @@ type Worker {
 pub fn run(folder: Path, service: tracking.Service, senders: Size) -> Summary {
   (log, saved) = journal.open(folder)
   dispatcher = Dispatcher.new(saved, senders, Clock.monotonic())
-  var worker = Worker { journal: log, dispatcher, intake: Intake.new() }
+  var worker = Worker { folder, journal: log, dispatcher, intake: Intake.new() }
 
   with Calls = queue.Queue<Scan>.new(senders),
       Answers = queue.Queue<Answer>.new(senders),
@@ -74,11 +79,13 @@ fn send_scans(service: tracking.Service) {
 // Each round saves before it sends. So a scan is on disk before it first goes out, and so is the
 // acknowledgment of the one before it.
 fn Worker.work(edit self) {
+  @check_releases()
   while not tasks.is_canceled() and (@intake.state is :open or not @dispatcher.is_idle()) {
     @start_calls()
     @add(@intake.accept(@wait_for_news()))
     @take_answers()
     @save()
+    @check_releases()
   }
 }
 
@@ -105,10 +112,12 @@ fn Worker.start_calls(edit self) {
   }
 }
 
-// Waits for input, an answer or the next retry. Returns the read, which may have been canceled.
+// Waits for input, an answer, the next retry or the next check for releases. Returns the read,
+// which may have been canceled.
 fn Worker.wait_for_news(self) -> Stdin.read {
   is_reading = @intake.state is :open
-  pause = if @dispatcher.next_due() is some(due) { due - Clock.monotonic() } else { forever }
+  next_retry = @dispatcher.next_due() else MonotonicTime.distant_future()
+  pause = min(next_retry, @next_release_check) - Clock.monotonic()
   (input, _, _) = tasks.race(
     () => read_input(is_reading),
     () => queue.wait_for_item(answers),
@@ -149,6 +158,32 @@ fn Worker.report(edit self, answer: Answer) {
   }
 
   if @outage.take() is not none { Log.line("the service is answering again") }
+}
+
+// Trouble with the requests mustn't stop the other parcels, so it's only logged.
+fn Worker.check_releases(edit self) {
+  if tasks.is_canceled() or Clock.monotonic() < @next_release_check { return }
+  @next_release_check = Clock.monotonic() + release_check_interval
+  @take_releases() catch io.Error(e) {
+    Log.line("can't handle release requests: {e}")
+    @next_release_check = Clock.monotonic() + 1m
+  }
+}
+
+fn Worker.take_releases(edit self) {
+  requests = releases.waiting(@folder)
+  if requests.is_empty() { return }
+  released = @dispatcher.backlog.lanes.filter_map((parcel, lane) => {
+    if releases.is_requested(lane, requests) { some(copy parcel) } else { none }
+  })
+
+  for parcel in released {
+    @dispatcher.release(parcel, Clock.monotonic())
+    Log.line("released {parcel}")
+  }
+
+  @save()
+  for name in requests { releases.remove(@folder, name) }
 }
 
 fn Worker.save(edit self) {

@@ -1,0 +1,34 @@
+// How the operator's release reaches the worker, which is the only writer of the journal. A request
+// is an empty file in releases/, and waits there if no worker is running.
+import file_trees
+import io
+import ./backlog { Lane }
+
+// A request is named after the rejection that parked the parcel. So one that's left over, as after
+// a crash, can't release the parcel again when it's next parked.
+pub fn request_name(lane: Lane) -> Text? {
+  claim if result is not none { lane.is_parked() }
+
+  if not lane.is_parked() { return none }
+  "{(try lane.scans.first()).id}-{(try lane.rejections.last()).at.micros()}"
+}
+
+pub fn request(folder: Path, name: Str) {
+  io.make_folders("{folder}/releases")
+  io.save("{folder}/releases/{name}", [])
+}
+
+pub fn waiting(folder: Path) -> Set<Text> {
+  names = io.list_names("{folder}/releases") catch io.Error { reason: :missing, .. } {
+    return Set()
+  }
+
+  Set.of(names.filter(name => not file_trees.is_unfinished(name)))
+}
+
+pub fn is_requested(lane: Lane, requests: Set<Text>) -> Bool {
+  request_name(lane) is some(name) and requests.has(name)
+}
+
+// This needn't survive a power cut, since a request that comes back matches nothing.
+pub fn remove(folder: Path, name: Str) { io.remove("{folder}/releases/{name}", durable: false) }
