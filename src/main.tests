@@ -5,7 +5,8 @@ import sim
 import tasks
 import server/scenarios {
   CommandResult, FakeResponse, HostProcess, PeerRequest, Peers, becomes_true, checkpoint, main_host,
-  peer_address, read_file, run_command, set_peer, start_command, wait, write_file,
+  peer_address, read_file, read_file_bytes, run_command, set_disk_fault, set_peer, start_command,
+  wait, write_file,
 }
 import ./journal
 import ./releases
@@ -231,6 +232,16 @@ test "input that's waiting at shutdown is saved, and half a line is reported" {
   })
 }
 
+test "a signal while the worker is starting loses no input" {
+  at_depot(() => {
+    process = start_worker("a1 a2")
+    wait(1ms)
+    process.signal(:term)
+    expect process.wait_for_exit(1s) == 0
+    expect forward("").exit_code == 0 and recorded() == "a1 a2"
+  })
+}
+
 test "input that never pauses doesn't hold up a shutdown" {
   at_depot(() => {
     process = start_worker("")
@@ -341,5 +352,105 @@ test "operators can release and look while the worker is busy" {
     })
 
     expect recorded() == "a1 a2 a3 b1 c1 c2" and Peers.calls.size == 12
+  })
+}
+
+// ## Failures of the machine
+
+test "a failing disk pauses the work, and loses nothing" {
+  at_depot(() => {
+    process = start_worker("a1")
+    wait(1s)
+    set_disk_fault(each(:full, :error))
+    process.type_text(lines("a2 b1"))
+    wait(1m)
+    process.type_text(lines("a3"))
+    process.close_input()
+    expect recorded() == "a1" and process.stderr().contains("can't save")
+
+    set_disk_fault(:ok)
+    expect process.wait_for_exit(2m) == 0
+    expect forward("").exit_code == 0 and recorded() == "a1 a2 a3 b1" and Peers.calls.size == 4
+  })
+}
+
+test "scans that can't be saved at shutdown are printed, ready to be fed in again" {
+  at_depot(() => {
+    process = start_worker("a1")
+    wait(1s)
+    set_disk_fault(:full)
+    process.type_text(lines("a2"))
+    wait(1s)
+    process.type_text(lines("a3"))
+    process.signal(:term)
+    expect process.wait_for_exit(1s) is some(code) and code != 0
+
+    set_disk_fault(:ok)
+    expect run_command(run_arguments(), input: process.stdout()).exit_code == 0
+    expect Peers.calls == ["a1", "a2", "a3"]
+  })
+}
+
+test "a damaged journal stops the worker from starting" {
+  at_depot(() => {
+    Peers.refused.add("a1")
+    _ = forward("a1 a2")
+    var contents = read_file_bytes("state/journal.0") else panic("the journal is there")
+    contents[contents.find_bytes("a2") else panic("a2 is saved")] = 'x'
+    write_file("state/journal.0", contents)
+    expect forward("b1").exit_code == 1 and recorded() == ""
+  })
+}
+
+// The worker waits for as long as the disk is full or the service is down, so this stops it in the
+// end. Whatever happens, the fake service checks the order and the identifiers at every call.
+fn forward_or_stop(names: Str) {
+  process = start_worker(names)
+  process.close_input()
+  if process.wait_for_exit(1m) is not none { return }
+  process.signal(:term)
+  expect process.wait_for_exit(10m) is not none
+}
+
+test "whatever fails, saved scans are all delivered, in order" {
+  at_depot(() => {
+    set_peer("tracking", :down)
+    first = start_worker("a1 a2 b1")
+    wait(1s)
+    first.signal(:term)
+    expect first.wait_for_exit(1s) == 0
+
+    set_peer("tracking", :ok)
+    simulate(() => forward_or_stop(""))
+    expect forward("a3").exit_code == 0 and recorded() == "a1 a2 a3 b1"
+  })
+}
+
+test "whatever fails, input that's fed in again is recognized" {
+  at_depot(() => {
+    simulate(() => forward_or_stop("a1 b1 a2"))
+    expect forward("a1 b1 a2").exit_code == 0 and recorded() == "a1 a2 b1"
+  })
+}
+
+test "whatever fails, a release that was confirmed isn't lost" {
+  at_depot(() => {
+    Peers.refused.add("a1")
+    expect forward("a1 a2").exit_code == 3
+    Peers.refused.clear()
+    expect release("a").exit_code == 0
+    simulate(() => forward_or_stop(""))
+    expect forward("").exit_code == 0 and recorded() == "a1 a2"
+  })
+}
+
+test "whenever the signal comes, a flaky service gets every scan in order" (delay_ms: u8) {
+  at_depot(() => {
+    set_peer("tracking", :flaky(40))
+    process = start_worker("a1 b1 a2 c1 b2 a3")
+    wait(1ms * (Int(delay_ms) + 1))
+    process.signal(:term)
+    expect process.wait_for_exit(5s) == 0
+    expect forward("a4").exit_code == 0 and recorded() == "a1 a2 a3 a4 b1 b2 c1"
   })
 }

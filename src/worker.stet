@@ -1,6 +1,8 @@
 // The running worker. One loop owns all the state, and the senders only make the calls.
+import backoff
 import client
 import io
+import json
 import queue
 import tasks
 import ./dispatch { Dispatcher, Outcome }
@@ -15,7 +17,7 @@ const release_check_interval = 1s
 
 // At shutdown, input is read until it has been quiet for a moment, but not for long.
 const quiet_time = 100ms
-const last_reading_time = 2s
+const last_reading_time = 1s
 
 data Answer { parcel: Text, outcome: Outcome }
 
@@ -51,7 +53,8 @@ type Worker {
 // Forwards scans until the input has ended and all that's left is parked, or until the task is
 // canceled.
 pub fn run(folder: Path, service: tracking.Service, senders: Size) -> Summary {
-  (log, saved) = journal.open(folder)
+  // A signal during a long replay has to lead to an orderly shutdown too, or input would be lost.
+  (log, saved) = tasks.uncanceled(forever, () => journal.open(folder))
   dispatcher = Dispatcher.new(saved, senders, Clock.monotonic())
   var worker = Worker { folder, journal: log, dispatcher, intake: Intake.new() }
 
@@ -79,13 +82,15 @@ fn send_scans(service: tracking.Service) {
 // Each round saves before it sends. So a scan is on disk before it first goes out, and so is the
 // acknowledgment of the one before it.
 fn Worker.work(edit self) {
-  @check_releases()
-  while not tasks.is_canceled() and (@intake.state is :open or not @dispatcher.is_idle()) {
+  while not tasks.is_canceled() {
+    handled = @take_releases()
+    if not @save_when_possible() { return }
+    @remove_requests(handled)
+    if @intake.state is not :open and @dispatcher.is_idle() { return }
+
     @start_calls()
     @add(@intake.accept(@wait_for_news()))
     @take_answers()
-    @save()
-    @check_releases()
   }
 }
 
@@ -99,10 +104,20 @@ fn Worker.shut_down(edit self) {
     is_last = input is :timed_out | :canceled or Clock.monotonic() >= deadline
     @add(@intake.accept(input))
     if is_last and @intake.state is :open { @add(@intake.stop()) }
-    @save()
   }
 
-  @save()
+  @save() catch e {
+    @print_unsaved_scans()
+    fail e
+  }
+}
+
+// The last resort. What's printed is valid input for the next start.
+fn Worker.print_unsaved_scans(self) {
+  Log.line("the last save failed, so any scans that weren't saved follow on standard output")
+  for change in @dispatcher.unsaved {
+    if change is :added(scan) { Console.print(json.encode(scan)) }
+  }
 }
 
 fn Worker.start_calls(edit self) {
@@ -160,30 +175,55 @@ fn Worker.report(edit self, answer: Answer) {
   if @outage.take() is not none { Log.line("the service is answering again") }
 }
 
-// Trouble with the requests mustn't stop the other parcels, so it's only logged.
-fn Worker.check_releases(edit self) {
-  if tasks.is_canceled() or Clock.monotonic() < @next_release_check { return }
-  @next_release_check = Clock.monotonic() + release_check_interval
-  @take_releases() catch io.Error(e) {
-    Log.line("can't handle release requests: {e}")
-    @next_release_check = Clock.monotonic() + 1m
+// Releases the parcels that the operator has asked for, and returns the requests that it saw.
+fn Worker.take_releases(edit self) -> Set<Text> {
+  now = Clock.monotonic()
+  if now < @next_release_check { return Set() }
+  @next_release_check = now + release_check_interval
+  requests = releases.waiting(@folder) catch e {
+    @put_off_releases(e)
+    return Set()
   }
-}
 
-fn Worker.take_releases(edit self) {
-  requests = releases.waiting(@folder)
-  if requests.is_empty() { return }
+  if requests.is_empty() { return requests }
   released = @dispatcher.backlog.lanes.filter_map((parcel, lane) => {
     if releases.is_requested(lane, requests) { some(copy parcel) } else { none }
   })
 
   for parcel in released {
-    @dispatcher.release(parcel, Clock.monotonic())
+    @dispatcher.release(parcel, now)
     Log.line("released {parcel}")
   }
 
-  @save()
-  for name in requests { releases.remove(@folder, name) }
+  requests
+}
+
+fn Worker.remove_requests(edit self, requests: Set<Text>) {
+  for name in requests {
+    releases.remove(@folder, name) catch e { return @put_off_releases(e) }
+  }
+}
+
+// Trouble with the requests mustn't stop the other parcels, so it's only logged.
+fn Worker.put_off_releases(edit self, trouble: io.Error) {
+  if trouble.reason is :canceled { return }
+  Log.line("can't handle release requests: {trouble}")
+  @next_release_check = Clock.monotonic() + 1m
+}
+
+// Waits out a full or failing disk. Nothing is read meanwhile, so the input backs up to its writer
+// and isn't lost. Returns false if it's canceled first.
+fn Worker.save_when_possible(edit self) -> Bool {
+  var retries = backoff.Backoff.new(first_delay: 1s, max_delay: 1m)
+  loop {
+    @save() catch e {
+      Log.line("can't save, so forwarding is paused: {e}")
+      if tasks.sleep(retries.next_delay()) is :woke { continue }
+      return false
+    }
+
+    return true
+  }
 }
 
 fn Worker.save(edit self) {
