@@ -58,6 +58,7 @@ pub fn Dispatcher.add(edit self, scan: Scan, now: MonotonicTime) {
   claim @backlog.rejection_count(scan.parcel) == (old @backlog).rejection_count(scan.parcel)
   claim changes_only(scan.parcel, old @backlog, @backlog)
   claim @in_flight == old @in_flight
+  claim @unsaved == old @unsaved + [:added(scan)]
 
   if not @backlog.lanes.has(scan.parcel) {
     @turns.push(Turn { parcel: scan.parcel, due: now, failures: 0 }, is_sooner)
@@ -68,6 +69,8 @@ pub fn Dispatcher.add(edit self, scan: Scan, now: MonotonicTime) {
 
 // Returns a scan to send, if one is due and a sender is free. It's in flight until `finish`.
 pub fn Dispatcher.start_next(edit self, now: MonotonicTime) -> Scan? {
+  proved require @unsaved.is_empty()
+
   // It's the oldest scan that its parcel has left, and that parcel is neither busy nor parked.
   claim if result is some(scan) {
     @backlog.scans_of(scan.parcel).first() == scan
@@ -83,7 +86,7 @@ pub fn Dispatcher.start_next(edit self, now: MonotonicTime) -> Scan? {
     @in_flight.has(parcel) == ((old @in_flight).has(parcel) or result?.parcel == parcel)
   }
 
-  claim @backlog == old @backlog
+  claim @backlog == old @backlog and @unsaved.is_empty()
 
   if (try @next_due()) > now { return none }
   turn = @turns.pop(is_sooner) else panic("a turn is due")
@@ -112,6 +115,13 @@ pub fn Dispatcher.finish(
       and @backlog.rejection_count(parcel) == before.rejection_count(parcel) + 1
     :unavailable(_) => @backlog == before and is_sendable(@backlog, parcel)
   }
+
+  claim @unsaved
+    == old @unsaved + match outcome {
+      :acknowledged => [:acknowledged(parcel, before.scans_of(parcel)[0].id)]
+      :rejected(rejection) => [:rejected(parcel, rejection)]
+      :unavailable(_) => []
+    }
 
   claim changes_only(parcel, before, @backlog)
   claim every other: Text {
@@ -146,6 +156,7 @@ pub fn Dispatcher.release(edit self, parcel: Str, now: MonotonicTime) {
   claim @backlog.rejection_count(parcel) == 0
   claim changes_only(parcel, old @backlog, @backlog)
   claim @in_flight == old @in_flight
+  claim @unsaved == old @unsaved + [:released(parcel)]
 
   record(edit @backlog, edit @unsaved, :released(parcel))
   @turns.push(Turn { parcel, due: now, failures: 0 }, is_sooner)

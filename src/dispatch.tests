@@ -12,6 +12,7 @@ fn dispatcher_with(senders: Size, queued: [Scan]) -> Dispatcher {
 
 // Sends the next scan as soon as it's due, and returns when that was.
 fn Dispatcher.call(edit self, outcome: Outcome, chance: Int = 0) -> MonotonicTime {
+  @mark_saved()
   now = @next_due() else panic("nothing is waiting")
   sent = @start_next(now) else panic("nothing is due")
   @finish(sent.parcel, outcome, now, chance)

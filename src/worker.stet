@@ -53,6 +53,10 @@ type Worker {
 // Forwards scans until the input has ended and all that's left is parked, or until the task is
 // canceled.
 pub fn run(folder: Path, service: tracking.Service, senders: Size) -> Summary {
+  // It only returns after a complete shutdown, and nothing else can pass a change off as saved.
+  claim if succeeds { Worker.shut_down returned _ }
+  claim never uses Dispatcher.mark_saved except [Worker.save]
+
   // A signal during a long replay has to lead to an orderly shutdown too, or input would be lost.
   (log, saved) = tasks.uncanceled(forever, () => journal.open(folder))
   dispatcher = Dispatcher.new(saved, senders, Clock.monotonic())
@@ -97,6 +101,8 @@ fn Worker.work(edit self) {
 // Scans that were in flight are on disk already. What's left to save is the last answers, and the
 // input that's still in the pipe, which would be lost with the process.
 fn Worker.shut_down(edit self) {
+  claim if succeeds { @dispatcher.unsaved.is_empty() }
+
   @take_answers()
   deadline = Clock.monotonic() + last_reading_time
   while @intake.state is :open {
@@ -121,6 +127,8 @@ fn Worker.print_unsaved_scans(self) {
 }
 
 fn Worker.start_calls(edit self) {
+  proved require @dispatcher.unsaved.is_empty()
+
   now = Clock.monotonic()
   while @dispatcher.start_next(now) is some(scan) {
     if not queue.try_put(calls, scan) { panic("there's room for every call in flight") }
@@ -199,6 +207,8 @@ fn Worker.take_releases(edit self) -> Set<Text> {
 }
 
 fn Worker.remove_requests(edit self, requests: Set<Text>) {
+  claim identical(@dispatcher, old @dispatcher)
+
   for name in requests {
     releases.remove(@folder, name) catch e { return @put_off_releases(e) }
   }
@@ -214,6 +224,8 @@ fn Worker.put_off_releases(edit self, trouble: io.Error) {
 // Waits out a full or failing disk. Nothing is read meanwhile, so the input backs up to its writer
 // and isn't lost. Returns false if it's canceled first.
 fn Worker.save_when_possible(edit self) -> Bool {
+  claim if result { @dispatcher.unsaved.is_empty() }
+
   var retries = backoff.Backoff.new(first_delay: 1s, max_delay: 1m)
   loop {
     @save() catch e {
@@ -227,6 +239,11 @@ fn Worker.save_when_possible(edit self) -> Bool {
 }
 
 fn Worker.save(edit self) {
+  claim if succeeds { @dispatcher.unsaved.is_empty() }
+  claim before Dispatcher.mark_saved(dispatcher) {
+    last Journal.save(_, changes, _) returned _ and changes == dispatcher.unsaved
+  }
+
   if @dispatcher.unsaved.is_empty() { return }
   tasks.uncanceled(forever, () => @journal.save(@dispatcher.unsaved, @dispatcher.backlog))
   @dispatcher.mark_saved()
