@@ -133,6 +133,22 @@ test "a failing call is retried after growing waits, and logged once" {
   })
 }
 
+test "a large backlog doesn't flood a service that's failing" {
+  at_depot(() => {
+    set_peer("tracking", :status(503))
+    process = start_worker("", "--senders 2")
+    for parcel in 0..300 { process.type_text(line("p{parcel}-", 1)) }
+    wait(2s)
+    since = checkpoint()
+    wait(5s)
+    expect 40 <= since.outgoing_calls("POST /scans").size <= 80
+
+    // Once it's back, the senders return to full speed.
+    set_peer("tracking", :ok)
+    expect becomes_true(5s, () => Peers.recorded.size == 300)
+  })
+}
+
 test "an outage of any kind parks nothing" {
   at_depot(() => {
     set_peer(

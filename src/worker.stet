@@ -14,6 +14,7 @@ import ./tracking
 
 const chunk_bytes = 64 << 10
 const release_check_interval = 1s
+const longest_rest = 250ms
 
 // At shutdown, input is read until it has been quiet for a moment, but not for long.
 const quiet_time = 100ms
@@ -75,11 +76,16 @@ pub fn run(folder: Path, service: tracking.Service, senders: Size) -> Summary {
   worker.summary()
 }
 
+// In a long outage so many parcels wait that one is always due. So a sender whose calls keep
+// failing rests between them, or it would call as fast as the service can fail.
 fn send_scans(service: tracking.Service) {
+  var rests = backoff.Backoff.new(first_delay: 1ms, max_delay: longest_rest)
   while queue.pop(calls) is :ok(scan) {
     answer = Answer { parcel: scan.parcel, outcome: service.send(scan) }
-    if tasks.is_canceled() and answer.outcome is :unavailable(_) { return }  // It's no outage.
+    has_failed = answer.outcome is :unavailable(_)
+    if has_failed and tasks.is_canceled() { return }  // That's a shutdown, and not an outage.
     if not queue.try_put(answers, answer) { panic("there's room for every call's answer") }
+    if has_failed { _ = tasks.sleep(rests.next_delay()) } else { rests.reset() }
   }
 }
 
