@@ -9,6 +9,7 @@ pub type State = open | ended | broken | stopped
 pub type Intake {
   pub readonly state: State = :open,
   pub readonly skipped_lines: Int = 0,
+  pub readonly is_mid_line: Bool = false,
   lines: streams.LineReader,
 }
 
@@ -17,7 +18,10 @@ pub fn Intake.new() -> Intake { Intake { lines: streams.LineReader.new(system.no
 // Returns the scans that this read completes. A line that isn't a scan is logged and skipped.
 pub fn Intake.accept(edit self, take result: Stdin.read) -> List<Scan> {
   match take result {
-    :ok(chunk) => return @scans_in(chunk)
+    :ok(chunk) => {
+      @is_mid_line = not chunk.ends_with("\n")
+      return @scans_in(chunk)
+    }
     :timed_out | :canceled => return []
     :closed => @state = :ended
     :failed(reason) => @break_off("{reason}")
@@ -30,9 +34,8 @@ pub fn Intake.accept(edit self, take result: Stdin.read) -> List<Scan> {
 // Ends the input early. Half a line is treated as a last line, so it's reported if it isn't a scan.
 pub fn Intake.stop(edit self) -> List<Scan> {
   @state = :stopped
-  found = @scans_in([])
   Log.line("stopped reading after line {@lines.number}")
-  found
+  @scans_in([])
 }
 
 fn Intake.break_off(edit self, reason: LogLine) {

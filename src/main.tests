@@ -242,6 +242,7 @@ test "input that's waiting at shutdown is saved, and half a line is reported" {
     wait(20ms)
     process.type_text(lines("a2 b1") + `{"parcel":"c`)
     expect process.wait_for_exit(1s) == 0 and process.stderr().contains("skipped line 4")
+    expect process.stderr().contains("stopped reading after line 3")
 
     set_peer("tracking", :ok)
     expect forward("").exit_code == 0 and recorded() == "a1 a2 b1"
@@ -274,6 +275,21 @@ test "input that never pauses doesn't hold up a shutdown" {
     // It says how far it got, and all of that was saved.
     expect forward("").exit_code == 0 and Peers.recorded.size >= written - 1
     expect process.stderr().contains("stopped reading after line {Peers.recorded.size}\n")
+  })
+}
+
+test "a shutdown finishes the line that it's in" {
+  at_depot(() => {
+    process = start_worker("")
+    wait(1s)
+    process.signal(:term)
+    for piece in lines("a1 a2 a3").bytes.chunks(5) {
+      if process.exit_code() is none { process.type_bytes(piece) }
+      wait(50ms)
+    }
+
+    expect process.exit_code() == 0 and process.stderr().contains("kept: 2")
+    expect process.stderr().contains("lines skipped: 0")
   })
 }
 

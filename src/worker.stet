@@ -110,18 +110,27 @@ fn Worker.shut_down(edit self) {
   claim if succeeds { @dispatcher.unsaved.is_empty() }
 
   @take_answers()
-  deadline = Clock.monotonic() + last_reading_time
-  while @intake.state is :open {
-    input = tasks.limit_waits(quiet_time, () => Stdin.read(chunk_bytes))
-    is_last = input is :timed_out | :canceled or Clock.monotonic() >= deadline
-    @add(@intake.accept(input))
-    if is_last and @intake.state is :open { @add(@intake.stop()) }
-  }
-
+  @read_last_input()
   @save() catch e {
     @print_unsaved_scans()
     fail e
   }
+}
+
+// If input keeps coming, this stops exactly at the end of a line, so that the next reader of the
+// same pipe or file starts with a whole one.
+fn Worker.read_last_input(edit self) {
+  start = Clock.monotonic()
+  while @intake.state is :open {
+    elapsed = Clock.monotonic() - start
+    is_late = elapsed >= last_reading_time
+    if is_late and (not @intake.is_mid_line or elapsed >= last_reading_time * 2) { break }
+    input = tasks.limit_waits(quiet_time, () => Stdin.read(if is_late { 1 } else { chunk_bytes }))
+    if input is :timed_out | :canceled { break }
+    @add(@intake.accept(input))
+  }
+
+  if @intake.state is :open { @add(@intake.stop()) }
 }
 
 // The last resort. What's printed is valid input for the next start.
