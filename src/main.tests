@@ -358,7 +358,6 @@ test "a request that's left over doesn't release a parcel that was parked again"
 
 test "nothing is released if a parcel isn't parked" {
   at_depot(() => {
-    expect release("a").exit_code == 1  // There's no journal yet.
     Peers.refused.add("a1")
     _ = forward("a1 b1")
     expect release("a b") == CommandResult {
@@ -367,6 +366,13 @@ test "nothing is released if a parcel isn't parked" {
     }
 
     expect forward("").exit_code == 3 and calls_with("a1") == 3
+  })
+}
+
+test "a mistyped folder isn't taken for an empty backlog" {
+  at_depot(() => {
+    expect run_command("{each("status", "release a")} --state typo")
+      == CommandResult { exit_code: 1, stderr: "forwarder: no worker has run with --state typo\n" }
   })
 }
 

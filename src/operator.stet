@@ -1,4 +1,6 @@
 // The operator's commands, which work whether or not a worker is running.
+import error
+import ./backlog { Backlog }
 import ./journal
 import ./releases
 
@@ -8,8 +10,20 @@ pub NotParked is Shown {
   fn text(self) -> LogLine { "parcel {@parcel} isn't parked, so nothing was released" }
 }
 
+pub type NoJournal { folder: Text }
+
+pub NoJournal is Shown {
+  fn text(self) -> LogLine { "no worker has run with --state {@folder}" }
+}
+
+fn load(folder: Path) -> Backlog {
+  journal.read(folder) catch error.Error { cause: :missing, .. } {
+    fail NoJournal { folder: folder.display() }
+  }
+}
+
 pub fn print_status(folder: Path) {
-  saved = journal.read(folder)
+  saved = load(folder)
   requests = releases.waiting(folder)
   parked = saved.lanes.keys().filter(parcel => saved.is_parked(parcel)).sorted()
   Console.line("scans kept: {saved.scan_count()}, parcels parked: {parked.size}")
@@ -23,7 +37,7 @@ pub fn print_status(folder: Path) {
 }
 
 pub fn release(folder: Path, parcels: [Text]) {
-  saved = journal.read(folder)
+  saved = load(folder)
   names = parcels.map(parcel => {
     lane = saved.lanes.get(parcel) else fail NotParked { parcel }
     releases.request_name(lane) else fail NotParked { parcel }
