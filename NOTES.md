@@ -15,3 +15,22 @@
 4. An outage never parks a parcel, however long it lasts. Only repeated rejections do.
 5. A parked parcel never holds up any other.
 6. Nothing of a parked parcel goes out until the operator releases it.
+
+## Other rules that a user would notice
+- Two lines with the same parcel, event, place and instant are the same scan. Both are sent, with
+  the same identifier.
+- A scan's other fields aren't forwarded, and its time is sent in UTC.
+- A line that isn't a scan is logged and skipped, and holds up no parcel. Blank lines are ignored.
+- Rejections of a scan add up across outages and restarts. A release starts the count again.
+- Retry waits aren't saved, so each start tries every parcel that isn't parked at once.
+- A sender whose calls keep failing rests for up to 250 ms between them.
+- A worker looks for releases every second. `release` releases nothing unless every parcel that it
+  names is parked.
+- At a signal, calls in flight are dropped, and are repeated at the next start. Input is read until
+  it's quiet for 100 ms, or for a second and then to the end of the line. The log gives the number
+  of the last whole line that was read, and later ones are for their writer to feed in again.
+- While the disk is full or failing, the worker neither reads nor sends, and keeps trying to save.
+  If it's stopped then, it prints the unsaved scans on standard output, as input for the next
+  start, and ends by the signal and not with 0.
+- Only one worker can use a state folder at a time, and none starts on a damaged journal.
+- The backlog has no limit, and is held in memory too. A million scans take about 200 MB.
