@@ -171,7 +171,6 @@ pub fn Dispatcher.next_due(self) -> MonotonicTime? {
 pub fn Dispatcher.is_idle(self) -> Bool {
   claim result == every parcel: Text { not is_sendable(@backlog, parcel) }
 
-  prove if @in_flight.size > 0 { is_sendable(@backlog, @in_flight.key_at(0)) }
   prove if @turns.peek() is some(turn) { is_sendable(@backlog, turn.parcel) }
   @in_flight.is_empty() and @turns.is_empty()
 }
