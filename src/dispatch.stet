@@ -175,7 +175,11 @@ pub fn Dispatcher.is_idle(self) -> Bool {
   @in_flight.is_empty() and @turns.is_empty()
 }
 
-pub fn Dispatcher.mark_saved(edit self) { @unsaved.clear() }
+pub fn Dispatcher.mark_saved(edit self) {
+  claim identical(self, Dispatcher { ..old self, unsaved: [] })
+
+  @unsaved.clear()
+}
 
 spec fn changes_only(parcel: Str, before: Backlog, after: Backlog) -> Bool {
   every other: Text {

@@ -421,7 +421,7 @@ test "scans that can't be saved at shutdown are printed, ready to be fed in agai
     wait(1s)
     process.type_text(lines("a3"))
     process.signal(:term)
-    expect process.wait_for_exit(1s) is some(code) and code != 0
+    expect process.wait_for_exit(1s) == 143  // It ends by the signal.
 
     set_disk_fault(:ok)
     expect run_command(run_arguments(), input: process.stdout()).exit_code == 0
