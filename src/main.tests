@@ -249,6 +249,39 @@ test "input that's waiting at shutdown is saved, and half a line is reported" {
   })
 }
 
+test "a whole scan whose newline hasn't come is saved at shutdown" {
+  at_depot(() => {
+    process = start_worker("")
+    process.type_text(lines("a1 a2").trim())
+    wait(1s)
+    expect recorded() == "a1"
+    process.signal(:term)
+    expect process.wait_for_exit(1s) == 0 and process.stderr().contains("scans kept: 1")
+    expect forward("").exit_code == 0 and Peers.calls == ["a1", "a2"]
+  })
+}
+
+test "an acknowledgment and a rejection that came just before a shutdown are remembered" {
+  at_depot(() => {
+    Peers.refused.add("b1")
+    set_peer("tracking", :slow(5s))
+    process = start_worker("a1 b1")
+    wait(1s)
+
+    // While the worker waits for its disk, the answers come in and aren't looked at.
+    set_disk_fault(:full)
+    process.type_text(lines("c1"))
+    wait(20s)
+    set_disk_fault(:ok)
+    process.signal(:term)
+    expect process.wait_for_exit(1s) == 0 and Peers.calls.size == 2
+
+    set_peer("tracking", :ok)
+    expect forward("").exit_code == 3 and recorded() == "a1 c1"
+    expect calls_with("a1") == 1 and calls_with("b1") == 3
+  })
+}
+
 test "a signal while the worker is starting loses no input" {
   at_depot(() => {
     process = start_worker("a1 a2")

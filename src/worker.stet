@@ -5,6 +5,7 @@ import io
 import json
 import queue
 import tasks
+import ./backlog { Change }
 import ./dispatch { Dispatcher, Outcome }
 import ./intake { Intake }
 import ./journal { Journal }
@@ -58,6 +59,10 @@ pub fn run(folder: Path, service: tracking.Service, senders: Size) -> Summary {
   claim if succeeds { Worker.shut_down returned _ }
   claim never uses Dispatcher.mark_saved except [Worker.save]
 
+  // No scan that was read is dropped on its way to the dispatcher.
+  claim never uses Intake.accept except [Worker.take_input]
+  claim never uses Intake.stop except [Worker.stop_input]
+
   // A signal during a long replay has to lead to an orderly shutdown too, or input would be lost.
   (log, saved) = tasks.uncanceled(forever, () => journal.open(folder))
   dispatcher = Dispatcher.new(saved, senders, Clock.monotonic())
@@ -99,7 +104,7 @@ fn Worker.work(edit self) {
     if @intake.state is not :open and @dispatcher.is_idle() { return }
 
     @start_calls()
-    @add(@intake.accept(@wait_for_news()))
+    @take_input(@wait_for_news())
     @take_answers()
   }
 }
@@ -107,7 +112,11 @@ fn Worker.work(edit self) {
 // Scans that were in flight are on disk already. What's left to save is the last answers, and the
 // input that's still in the pipe, which would be lost with the process.
 fn Worker.shut_down(edit self) {
-  claim if succeeds { @dispatcher.unsaved.is_empty() }
+  claim if succeeds {
+    @dispatcher.unsaved.is_empty() and @intake.state is not :open
+  }
+
+  claim before Worker.save(_) { Worker.take_answers returned _ }
 
   @take_answers()
   @read_last_input()
@@ -127,10 +136,10 @@ fn Worker.read_last_input(edit self) {
     if is_late and (not @intake.is_mid_line or elapsed >= last_reading_time * 2) { break }
     input = tasks.limit_waits(quiet_time, () => Stdin.read(if is_late { 1 } else { chunk_bytes }))
     if input is :timed_out | :canceled { break }
-    @add(@intake.accept(input))
+    @take_input(input)
   }
 
-  if @intake.state is :open { @add(@intake.stop()) }
+  if @intake.state is :open { @stop_input() }
 }
 
 // The last resort. What's printed is valid input for the next start.
@@ -170,9 +179,31 @@ fn read_input(is_reading: Bool) -> Stdin.read {
   :canceled
 }
 
+fn Worker.take_input(edit self, take input: Stdin.read) {
+  claim last Intake.accept returned found and has_added(found, old @dispatcher, @dispatcher)
+
+  @add(@intake.accept(input))
+}
+
+fn Worker.stop_input(edit self) {
+  claim last Intake.stop returned found and has_added(found, old @dispatcher, @dispatcher)
+
+  @add(@intake.stop())
+}
+
 fn Worker.add(edit self, arrived: [Scan]) {
+  claim has_added(arrived, old @dispatcher, @dispatcher)
+
   now = Clock.monotonic()
-  for scan in arrived { @dispatcher.add(scan, now) }
+  for at, scan in arrived {
+    invariant has_added(arrived[..at], old @dispatcher, @dispatcher)
+
+    @dispatcher.add(scan, now)
+  }
+}
+
+spec fn has_added(arrived: [Scan], before: Dispatcher, after: Dispatcher) -> Bool {
+  after.unsaved == before.unsaved + arrived.map(scan => Change.added(scan))
 }
 
 fn Worker.take_answers(edit self) {
