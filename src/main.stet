@@ -55,6 +55,13 @@ fn run(folder: Path, options: Run) -> u8 {
 }
 
 fn exit_code(summary: worker.Summary, was_stopped: Bool) -> u8 {
+  // A run that wasn't stopped only reports success if it left nothing for anyone to look at.
+  claim (result == 1) == (summary.input is :broken)
+  claim if summary.input is not :broken {
+    is_clean = summary.parked_parcels <= 0 and summary.skipped_lines <= 0
+    result == if was_stopped or is_clean { 0 } else { 3 }
+  }
+
   if summary.input is :broken { return failed }
   if was_stopped { return 0 }  // A supervisor would take anything else for a failed stop.
   if summary.parked_parcels > 0 or summary.skipped_lines > 0 { needs_attention } else { 0 }

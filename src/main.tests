@@ -198,6 +198,16 @@ test "a bad line is reported, and the rest are forwarded" {
   })
 }
 
+test "input that breaks is reported by the exit code, and what came before it is forwarded" {
+  at_depot(() => {
+    Stdin.read.answer_next(:ok(copy lines("a1 a2").bytes))
+    Stdin.read.answer_next(each(:failed(:other), :malformed))
+    result = forward("")
+    expect result.exit_code == 1 and result.stderr.contains("can't read any more input")
+    expect recorded() == "a1 a2"
+  })
+}
+
 test "a second worker can't use the same folder" {
   at_depot(() => {
     _ = start_worker("")
@@ -279,6 +289,16 @@ test "an acknowledgment and a rejection that came just before a shutdown are rem
     set_peer("tracking", :ok)
     expect forward("").exit_code == 3 and recorded() == "a1 c1"
     expect calls_with("a1") == 1 and calls_with("b1") == 3
+  })
+}
+
+test "a stop is a success even if a parcel is parked" {
+  at_depot(() => {
+    Peers.refused.add("a1")
+    process = start_worker("a1")
+    wait(10s)
+    process.signal(:term)
+    expect process.wait_for_exit(1s) == 0 and process.stderr().contains("parcels parked: 1")
   })
 }
 
