@@ -107,6 +107,20 @@ test "each sender has a parcel of its own" {
   })
 }
 
+test "a call is given ten seconds" {
+  at_depot(() => {
+    set_peer("tracking", :slow(9900ms))
+    expect forward("a1").exit_code == 0 and calls_with("a1") == 1
+
+    set_peer("tracking", :stall)
+    process = start_worker("a2")
+    wait(9900ms)
+    expect not process.stderr().contains("calls are failing")
+    wait(300ms)
+    expect process.stderr().contains("calls are failing")
+  })
+}
+
 test "a scan whose acknowledgment comes too late is sent again, before the next" {
   at_depot(() => {
     set_peer("tracking", :slow(15s))
