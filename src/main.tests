@@ -5,8 +5,8 @@ import sim
 import tasks
 import server/scenarios {
   CommandResult, FakeResponse, HostProcess, PeerRequest, Peers, becomes_true, checkpoint, main_host,
-  peer_address, read_file, read_file_bytes, run_command, set_disk_fault, set_peer, start_command,
-  wait, write_file,
+  peer_address, read_file, read_file_bytes, remove_file, run_command, set_disk_fault, set_peer,
+  start_command, wait, write_file,
 }
 import ./journal
 import ./releases
@@ -405,6 +405,42 @@ test "a release waits for the next start" {
     expect release("a").exit_code == 0 and status().contains("(release requested)")
     expect forward("").exit_code == 0 and recorded() == "a1 a2"
     expect status() == "scans kept: 0, parcels parked: 0\n"
+  })
+}
+
+test "a running worker acts on a release within a second" {
+  at_depot(() => {
+    Peers.refused.add("a1")
+    _ = start_worker("a1")
+    wait(10s + each(0ms, 400ms, 800ms))
+    Peers.refused.clear()
+    expect release("a").exit_code == 0
+    wait(1100ms)
+    expect recorded() == "a1"
+  })
+}
+
+type Trouble = cannot_list | cannot_remove
+
+test "trouble with the requests holds up no parcel, and releases work again within a minute" {
+  trouble = each(Trouble.all)
+  at_depot(() => {
+    Peers.refused.add("a1")
+    process = start_worker("a1")
+    wait(10s)
+    stray = if trouble is :cannot_list { "state/releases" } else { "state/releases/stray/file" }
+    write_file(stray, "")
+    wait(2s)
+    process.type_text(lines("b1"))
+    wait(1s)
+    expect process.stderr().count("can't handle release requests") == 1
+    expect recorded() == "b1" and calls_with("a1") == 3
+
+    if trouble is :cannot_list { remove_file(stray) }
+    Peers.refused.clear()
+    expect release("a").exit_code == 0
+    wait(1m)
+    expect recorded() == "a1 b1"
   })
 }
 
