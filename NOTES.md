@@ -29,8 +29,9 @@
 - At a signal, calls in flight are dropped, and are repeated at the next start. Input is read until
   it's quiet for 100 ms, or for a second and then to the end of the line. The log gives the number
   of the last whole line that was read, and later ones are for their writer to feed in again.
-- While the disk is full or failing, the worker neither reads nor sends, and keeps trying to save.
-  If it's stopped then, it prints the unsaved scans on standard output, as input for the next
-  start, and ends by the signal and not with 0.
+- Once a save fails, as on a full disk, the worker neither reads nor sends, and tries again every
+  second. It carries on within about half a minute of the disk working again. If it's stopped
+  first, it prints the unsaved scans on standard output, as input for the next start, and ends by
+  the signal and not with 0.
 - Only one worker can use a state folder at a time, and none starts on a damaged journal.
 - The backlog has no limit, and is held in memory too. A million scans take about 200 MB.

@@ -5,8 +5,8 @@ import sim
 import tasks
 import server/scenarios {
   CommandResult, FakeResponse, HostProcess, PeerRequest, Peers, becomes_true, checkpoint, main_host,
-  peer_address, read_file, read_file_bytes, remove_file, run_command, set_disk_fault, set_peer,
-  start_command, wait, write_file,
+  peer_address, power_loss, read_file, read_file_bytes, remove_file, run_command, set_disk_fault,
+  set_peer, start_command, wait, write_file,
 }
 import ./journal
 import ./releases
@@ -295,7 +295,7 @@ test "an acknowledgment and a rejection that came just before a shutdown are rem
     // While the worker waits for its disk, the answers come in and aren't looked at.
     set_disk_fault(:full)
     process.type_text(lines("c1"))
-    wait(20s)
+    wait(20500ms)  // The signal comes between two tries.
     set_disk_fault(:ok)
     process.signal(:term)
     expect process.wait_for_exit(1s) == 0 and Peers.calls.size == 2
@@ -507,11 +507,30 @@ test "a failing disk pauses the work, and loses nothing" {
     wait(1m)
     process.type_text(lines("a3"))
     process.close_input()
-    expect recorded() == "a1" and process.stderr().contains("can't save")
+    expect recorded() == "a1" and process.stderr().count("can't save") == 1
 
     set_disk_fault(:ok)
-    expect process.wait_for_exit(2m) == 0
+    expect process.wait_for_exit(40s) == 0 and process.stderr().contains("saving works again")
     expect forward("").exit_code == 0 and recorded() == "a1 a2 a3 b1" and Peers.calls.size == 4
+  })
+}
+
+test "a worker that starts on a full disk after a power cut carries on once there's room" {
+  at_depot(() => {
+    set_peer("tracking", :down)
+    _ = start_worker("a1")
+    wait(1s)
+    power_loss()
+
+    set_peer("tracking", :ok)
+    set_disk_fault(:full)
+    second = start_worker("a2")
+    second.close_input()
+    wait(each(10s, 9m))
+    expect second.stderr().contains("couldn't be copied at startup") and calls_with("a2") == 0
+
+    set_disk_fault(:ok)
+    expect second.wait_for_exit(40s) == 0 and recorded() == "a1 a2"
   })
 }
 

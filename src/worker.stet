@@ -17,6 +17,9 @@ const chunk_bytes = 64 << 10
 const release_check_interval = 1s
 const longest_rest = 250ms
 
+// This wait mustn't grow. A journal that needs repair skips up to 32 tries between its attempts.
+const save_retry_interval = 1s
+
 // At shutdown, input is read until it has been quiet for a moment, but not for long.
 const quiet_time = 100ms
 const last_reading_time = 1s
@@ -272,14 +275,16 @@ fn Worker.put_off_releases(edit self, trouble: io.Error) {
 fn Worker.save_when_possible(edit self) -> Bool {
   claim if result { @dispatcher.unsaved.is_empty() }
 
-  var retries = backoff.Backoff.new(first_delay: 1s, max_delay: 1m)
+  var is_paused = false
   loop {
     @save() catch e {
-      Log.line("can't save, so forwarding is paused: {e}")
-      if tasks.sleep(retries.next_delay()) is :woke { continue }
+      if not is_paused { Log.line("can't save, so forwarding is paused: {e}") }
+      is_paused = true
+      if tasks.sleep(save_retry_interval) is :woke { continue }
       return false
     }
 
+    if is_paused { Log.line("saving works again") }
     return true
   }
 }
