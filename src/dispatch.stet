@@ -39,9 +39,22 @@ spec fn is_sendable(pending: Backlog, parcel: Str) -> Bool {
   pending.scans_of(parcel).size > 0 and pending.rejection_count(parcel) < max_rejections
 }
 
+// Whether the parcel has a turn that falls due no later than `time`.
+spec fn is_due(turns: Heap<Turn>, parcel: Str, time: MonotonicTime) -> Bool {
+  any turn in turns.items() { turn.parcel == parcel and turn.due <= time }
+}
+
+// Whether every other parcel still has the turn that it had, so that none was put off.
+spec fn keeps_other_turns(parcel: Str, before: Heap<Turn>, after: Heap<Turn>) -> Bool {
+  every turn in before.items() { turn.parcel == parcel or after.items().has(turn) }
+}
+
 // Takes up a saved backlog, all of which is due at once unless it's parked.
 pub fn Dispatcher.new(take saved: Backlog, senders: Size, now: MonotonicTime) -> Dispatcher {
   claim result.backlog == old saved and result.in_flight.is_empty()
+  claim every parcel: Text {
+    if is_sendable(result.backlog, parcel) { is_due(result.turns, parcel, now) }
+  }
 
   var turns = Heap<Turn>()
   for parcel, lane in saved.lanes {
@@ -59,6 +72,13 @@ pub fn Dispatcher.add(edit self, scan: Scan, now: MonotonicTime) {
   claim changes_only(scan.parcel, old @backlog, @backlog)
   claim @in_flight == old @in_flight
   claim @unsaved == old @unsaved + [:added(scan)]
+
+  // A parcel's first scan is due at once, and a later one changes nobody's turn.
+  claim if (old @backlog).scans_of(scan.parcel).size == 0 {
+    is_due(@turns, scan.parcel, now) and keeps_other_turns(scan.parcel, old @turns, @turns)
+  } else {
+    identical(@turns, old @turns)
+  }
 
   if not @backlog.lanes.has(scan.parcel) {
     @turns.push(Turn { parcel: scan.parcel, due: now, failures: 0 }, is_sooner)
@@ -81,6 +101,15 @@ pub fn Dispatcher.start_next(edit self, now: MonotonicTime) -> Scan? {
   // Nothing holds up a parcel but its own wait, and the calls that are in flight.
   claim (result is not none)
     == old (@in_flight.size < @senders and any turn in @turns.items() { turn.due <= now })
+
+  // The parcel that has been due for longest goes first, so none is starved.
+  claim if result is some(scan) {
+    is_due(old @turns, scan.parcel, now)
+      and keeps_other_turns(scan.parcel, old @turns, @turns)
+      and every turn in @turns.items() { is_due(old @turns, scan.parcel, turn.due) }
+  } else {
+    identical(@turns, old @turns)
+  }
 
   claim every parcel: Text {
     @in_flight.has(parcel) == ((old @in_flight).has(parcel) or result?.parcel == parcel)
@@ -123,6 +152,12 @@ pub fn Dispatcher.finish(
       :unavailable(_) => []
     }
 
+  // The scan after an acknowledgment is due at once, and a retry within a minute.
+  claim if is_sendable(@backlog, parcel) {
+    is_due(@turns, parcel, if outcome is :acknowledged { now } else { now + 1m })
+  }
+
+  claim keeps_other_turns(parcel, old @turns, @turns)
   claim changes_only(parcel, before, @backlog)
   claim every other: Text {
     @in_flight.has(other) == (other != parcel and (old @in_flight).has(other))
@@ -157,6 +192,7 @@ pub fn Dispatcher.release(edit self, parcel: Str, now: MonotonicTime) {
   claim changes_only(parcel, old @backlog, @backlog)
   claim @in_flight == old @in_flight
   claim @unsaved == old @unsaved + [:released(parcel)]
+  claim is_due(@turns, parcel, now) and keeps_other_turns(parcel, old @turns, @turns)
 
   record(edit @backlog, edit @unsaved, :released(parcel))
   @turns.push(Turn { parcel, due: now, failures: 0 }, is_sooner)
@@ -164,6 +200,10 @@ pub fn Dispatcher.release(edit self, parcel: Str, now: MonotonicTime) {
 
 // When `start_next` will have a scan, or none if no scan is waiting or no sender is free.
 pub fn Dispatcher.next_due(self) -> MonotonicTime? {
+  claim if @in_flight.size < @senders {
+    every turn in @turns.items() { result is some(due) and due <= turn.due }
+  }
+
   if @in_flight.size < @senders { @turns.peek()?.due } else { none }
 }
 
