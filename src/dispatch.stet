@@ -31,6 +31,16 @@ pub type Dispatcher {
   claim is_heap(@turns.items(), is_sooner)
   claim @in_flight.size <= @senders
 
+  // A parked parcel stays parked, with all its scans, whatever happens but a release.
+  claim every method except [release] {
+    every parcel: Text {
+      if (old @backlog).rejection_count(parcel) >= max_rejections {
+        @backlog.rejection_count(parcel) >= max_rejections
+          and (old @backlog).scans_of(parcel).is_prefix_of(@backlog.scans_of(parcel))
+      }
+    }
+  }
+
 spec fn turn_count(turns: Heap<Turn>, parcel: Str) -> Int {
   turns.items().count(turn => turn.parcel == parcel)
 }

@@ -8,8 +8,12 @@ import io
 import settings
 import sockets
 import ./operator
+import ./releases
 import ./tracking
 import ./worker
+
+// Nothing but the `release` command asks for a release.
+claim never uses releases.request except [operator.release]
 
 // Forwards parcel scans to a tracking service, in order for each parcel.
 data Options {

@@ -37,6 +37,13 @@ pub fn print_status(folder: Path) {
 }
 
 pub fn release(folder: Path, parcels: [Text]) {
+  // Each request is for a parcel that the operator named, as it's parked now.
+  claim before releases.request(_, name) {
+    last load returned saved and any parcel in parcels {
+      saved.lanes.get(parcel) is some(lane) and releases.request_name(lane) == name
+    }
+  }
+
   saved = load(folder)
   names = parcels.map(parcel => {
     lane = saved.lanes.get(parcel) else fail NotParked { parcel }

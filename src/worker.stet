@@ -66,6 +66,9 @@ pub fn run(folder: Path, service: tracking.Service, senders: Size) -> Summary {
   claim never uses Intake.accept except [Worker.take_input]
   claim never uses Intake.stop except [Worker.stop_input]
 
+  // A parcel is only released on request.
+  claim never uses Dispatcher.release except [Worker.take_releases]
+
   // A signal during a long replay has to lead to an orderly shutdown too, or input would be lost.
   (log, saved) = tasks.uncanceled(forever, () => journal.open(folder))
   dispatcher = Dispatcher.new(saved, senders, Clock.monotonic())
@@ -234,6 +237,13 @@ fn Worker.report(edit self, answer: Answer) {
 
 // Releases the parcels that the operator has asked for, and returns the requests that it saw.
 fn Worker.take_releases(edit self) -> Set<Text> {
+  claim before Dispatcher.release(_, parcel, _) {
+    last releases.waiting returned requests
+      and (old @dispatcher).backlog.lanes.get(parcel) is some(lane)
+      and releases.request_name(lane) is some(name)
+      and requests.has(name)
+  }
+
   now = Clock.monotonic()
   if now < @next_release_check { return Set() }
   @next_release_check = now + release_check_interval
@@ -256,6 +266,7 @@ fn Worker.take_releases(edit self) -> Set<Text> {
 }
 
 fn Worker.remove_requests(edit self, requests: Set<Text>) {
+  proved require @dispatcher.unsaved.is_empty()  // Otherwise a crash could lose the release.
   claim identical(@dispatcher, old @dispatcher)
 
   for name in requests {
