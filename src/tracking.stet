@@ -15,6 +15,19 @@ pub fn at(url: Url) -> Service {
 }
 
 pub fn Service.send(self, scan: Scan) -> Outcome {
+  // It posts this scan under its own identifier, and judges the answer by that identifier.
+  claim before web.Client.send(_, _, call) {
+    call.body is :json(sent)
+      and sent == json.encode(scan)
+      and call.headers.any(((name, key)) => name == "idempotency-key" and key == scan.id)
+  }
+
+  claim last outcome_of(judged, id, _) returned outcome
+    and result == outcome
+    and id == scan.id
+    and last web.Client.send returned answer
+    and identical(judged, answer)
+
   body = json.encode(scan)
   call = web.Request { method: "POST", headers: [("idempotency-key", scan.id)], body: :json(body) }
   answer = @api.send("/scans", call)

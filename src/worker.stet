@@ -69,6 +69,11 @@ pub fn run(folder: Path, service: tracking.Service, senders: Size) -> Summary {
   // A parcel is only released on request.
   claim never uses Dispatcher.release except [Worker.take_releases]
 
+  // A call only starts from the dispatcher's choice, and only ends by a sender's answer.
+  claim never uses Dispatcher.start_next except [Worker.start_calls]
+  claim never uses tracking.Service.send except [send_scans]
+  claim never uses Dispatcher.finish except [Worker.take_answers]
+
   // A signal during a long replay has to lead to an orderly shutdown too, or input would be lost.
   (log, saved) = tasks.uncanceled(forever, () => journal.open(folder))
   dispatcher = Dispatcher.new(saved, senders, Clock.monotonic())
@@ -90,6 +95,18 @@ pub fn run(folder: Path, service: tracking.Service, senders: Size) -> Summary {
 // In a long outage so many parcels wait that one is always due. So a sender whose calls keep
 // failing rests between them, or it would call as fast as the service can fail.
 fn send_scans(service: tracking.Service) {
+  claim before tracking.Service.send(_, sent) {
+    last queue.pop<Scan> returned :ok(popped) and sent == popped
+  }
+
+  // An answer is that call's own outcome, and goes back to that scan's parcel.
+  claim before answers(request) {
+    if request is :put(passed) {
+      last tracking.Service.send(_, sent) returned outcome
+        and passed == Answer { parcel: sent.parcel, outcome }
+    }
+  }
+
   var rests = backoff.Backoff.new(first_delay: 1ms, max_delay: longest_rest)
   while queue.pop(calls) is :ok(scan) {
     answer = Answer { parcel: scan.parcel, outcome: service.send(scan) }
@@ -158,6 +175,13 @@ fn Worker.print_unsaved_scans(self) {
 
 fn Worker.start_calls(edit self) {
   proved require @dispatcher.unsaved.is_empty()
+  claim before calls(request) {
+    if request is :put(queued) {
+      last Dispatcher.start_next returned some(chosen) and queued == chosen
+    }
+  }
+
+  claim last Dispatcher.start_next returned none
 
   now = Clock.monotonic()
   while @dispatcher.start_next(now) is some(scan) {
@@ -213,6 +237,10 @@ spec fn has_added(arrived: [Scan], before: Dispatcher, after: Dispatcher) -> Boo
 }
 
 fn Worker.take_answers(edit self) {
+  claim before Dispatcher.finish(_, parcel, outcome, _, _) {
+    last answers returned :got_many(drained) and drained.has(Answer { parcel, outcome })
+  }
+
   for answer in queue.drain(answers) {
     @dispatcher.finish(answer.parcel, answer.outcome, Clock.monotonic(), Random.below(1 << 30))
     @report(answer)
