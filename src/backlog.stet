@@ -43,6 +43,39 @@ pub spec fn Backlog.rejection_count(self, parcel: Str) -> Int {
   if @lanes.get(parcel) is some(lane) { lane.rejections.size } else { 0 }
 }
 
+// All that's held for one parcel. The claims about saving compare backlogs by this.
+pub spec data Held { scans: List<Scan> = [], rejections: List<Rejection> = [] }
+
+pub spec fn Backlog.held(self, parcel: Str) -> Held {
+  lane = @lanes.get(parcel) else return Held {}
+  Held { scans: lane.scans.items(), rejections: lane.rejections }
+}
+
+// What one of the parcel's own changes leaves, or none if the change doesn't fit.
+pub spec fn Held.after(self, change: Change) -> Held? {
+  if change is not :added(_) and @scans.size == 0 { return none }
+  match change {
+    :added(scan) => Held { ..self, scans: @scans + [scan] }
+    :acknowledged(_, id) => if @scans[0].id == id { Held { scans: @scans[1..] } } else { none }
+    :rejected(_, rejection) => Held { ..self, rejections: @rejections + [rejection] }
+    :released(_) => Held { scans: @scans }
+  }
+}
+
+// What a series of changes leaves of a parcel, or none if one of its changes doesn't fit.
+pub spec fn replayed(start: Held, changes: [Change], parcel: Str) -> Held? {
+  change = changes.last() else return start
+  before = try replayed(start, changes[..changes.size - 1], parcel)
+  if change.parcel() == parcel { before.after(change) } else { before }
+}
+
+// Whether all the changes fit, and give each parcel the scans and rejections of `after`, in order.
+pub spec fn leads_to(before: Backlog, changes: [Change], after: Backlog) -> Bool {
+  every parcel: Text {
+    replayed(before.held(parcel), changes, parcel) == after.held(parcel)
+  }
+}
+
 // Returns false, and changes nothing, if the change is about a scan that isn't first in line.
 pub fn Backlog.apply(edit self, change: Change) -> Bool {
   spec name = change.parcel()
@@ -67,6 +100,7 @@ pub fn Backlog.apply(edit self, change: Change) -> Bool {
     else => (old self).rejection_count(name)
   }
 
+  claim (old self).held(name).after(change) == if result { some(@held(name)) } else { none }
   claim every other: Text {
     other == name or @lanes.get(other) == (old @lanes).get(other)
   }
@@ -103,10 +137,52 @@ pub fn Backlog.scan_count(self) -> Int {
   count
 }
 
-// Passes on a series of changes that builds this backlog from an empty one.
-pub fn Backlog.rebuild(self, emit: fn(Change)) {
+// Passes on a series of changes that builds this backlog from an empty one. The result lists them.
+pub fn Backlog.rebuild(self, emit: fn(Change)) -> ignorable ProofOnly<List<Change>> {
+  claim every parcel: Text { replayed(Held {}, result, parcel) == @held(parcel) }
+
+  var passed: ProofOnly<List<Change>> = proof_only([])
   for parcel, lane in @lanes {
-    for scan in lane.scans { emit(:added(scan)) }
-    for rejection in lane.rejections { emit(:rejected(parcel, rejection)) }
+    invariant every other: Text {
+      replayed(Held {}, passed, other) == if _rest.has(other) { Held {} } else { @held(other) }
+    }
+
+    lane.rebuild(parcel, emit, edit passed)
   }
+
+  passed
+}
+
+fn Lane.rebuild(self, parcel: Text, emit: fn(Change), edit passed: ProofOnly<List<Change>>) {
+  proved require @scans.size > 0 and every scan in @scans.items() { scan.parcel == parcel }
+  proved require replayed(Held {}, passed, parcel) == Held {}
+  claim replayed(Held {}, passed, parcel) == Held { scans: @scans.items(), rejections: @rejections }
+  claim leaves_others(parcel, old passed, passed)
+
+  for at, scan in @scans {
+    invariant replayed(Held {}, passed, parcel) == Held { scans: @scans.items()[..at] }
+    invariant leaves_others(parcel, old passed, passed)
+
+    pass_on(:added(scan), emit, edit passed)
+  }
+
+  for at, rejection in @rejections {
+    invariant replayed(Held {}, passed, parcel)
+      == Held { scans: @scans.items(), rejections: @rejections[..at] }
+    invariant leaves_others(parcel, old passed, passed)
+
+    pass_on(:rejected(parcel, rejection), emit, edit passed)
+  }
+}
+
+spec fn leaves_others(parcel: Str, before: [Change], after: [Change]) -> Bool {
+  every other: Text {
+    other == parcel or replayed(Held {}, after, other) == replayed(Held {}, before, other)
+  }
+}
+
+// A claim can't see a callback's calls, so `emit` is only to be called here, where they're listed.
+fn pass_on(change: Change, emit: fn(Change), edit passed: ProofOnly<List<Change>>) {
+  emit(change)
+  passed = proof_only(passed + [change])
 }
