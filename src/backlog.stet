@@ -69,6 +69,14 @@ pub spec fn replayed(start: Held, changes: [Change], parcel: Str) -> Held? {
   if change.parcel() == parcel { before.after(change) } else { before }
 }
 
+// It makes no difference how a series of changes is divided into records.
+pub proof fn replays_in_parts(start: Held, first: [Change], rest: [Change], parcel: Str) {
+  claim replayed(start, first + rest, parcel) == match replayed(start, first, parcel) {
+    some(midway) => replayed(midway, rest, parcel)
+    none => none
+  }
+}
+
 // Whether all the changes fit, and give each parcel the scans and rejections of `after`, in order.
 pub spec fn leads_to(before: Backlog, changes: [Change], after: Backlog) -> Bool {
   every parcel: Text {

@@ -3,7 +3,7 @@ import backoff
 import bytes { Bytes }
 import error
 import server/wal
-import ./backlog { Backlog, Change }
+import ./backlog { Backlog, Change, leads_to, replayed, replays_in_parts }
 
 const log_name = "journal"
 
@@ -24,11 +24,24 @@ pub fn open(folder: Path) -> (Journal, Backlog) {
 pub fn Journal.save(edit self, changes: [Change], after: Backlog) {
   claim if succeeds { wal.BlockingLog.append returned _ }
 
+  // It appends exactly these changes, once, in a form that `replay` reads back.
+  claim before wal.BlockingLog.append(_, record) { bytes.spells(record, Record { changes }) }
+  claim wal.BlockingLog.append.calls.size <= 1
+
+  // A compaction is of `after`, so it has to follow the append, or the changes would apply twice.
+  claim before Backlog.rebuild(source, _) {
+    identical(source, after) and wal.BlockingLog.append returned _
+  }
+
   _ = @log.repair()  // If this is needed and doesn't work, `append` reports why.
-  @log.append(bytes.encode(Record { changes }))
-  @log.checkpoint_if_due(put => after.rebuild(change => put(bytes.encode(Record {
-    changes: [change],
-  }))))
+  @log.append(record_of(changes))
+  @log.checkpoint_if_due(put => after.rebuild(change => put(record_of([change]))))
+}
+
+fn record_of(changes: [Change]) -> List<u8> {
+  claim bytes.spells(result, Record { changes })
+
+  bytes.encode(Record { changes })
 }
 
 // Returns what's saved, even while a worker has the journal open.
@@ -42,9 +55,35 @@ pub fn read(folder: Path) -> Backlog {
 }
 
 fn replay(edit saved: Backlog, encoded: [u8]) -> Bool {
+  // A record that was written is accepted if its changes fit, and then has just their effect.
+  claim every written: Record {
+    if bytes.spells(encoded, written) {
+      if result {
+        leads_to(old saved, written.changes, saved)
+      } else {
+        any parcel: Text {
+          replayed((old saved).held(parcel), written.changes, parcel) is none
+        }
+      }
+    }
+  }
+
   record = bytes.try_decode<Record>(encoded) else return false
-  for change in record.changes {
-    if not saved.apply(change) { return false }
+  for at, change in record.changes {
+    invariant leads_to(old saved, record.changes[..at], saved)
+
+    if not saved.apply(change) {
+      // A series doesn't fit if its beginning doesn't.
+      spec parcel = change.parcel()
+      proof replays_in_parts(
+        (old saved).held(parcel),
+        record.changes[..at + 1],
+        record.changes[at + 1..],
+        parcel,
+      )
+      prove replayed((old saved).held(parcel), record.changes, parcel) is none
+      return false
+    }
   }
 
   true
