@@ -1,7 +1,7 @@
 // Decides which scan goes out next, and what follows from the service's answer. It uses no ports:
 // the worker tells it the time, makes the calls and saves the changes.
 import backoff
-import ./backlog { Backlog, Change, Rejection, max_rejections }
+import ./backlog { Backlog, Change, Rejection, leads_to, max_rejections }
 import ./scans { Scan }
 
 const first_wait = 1s
@@ -19,6 +19,7 @@ fn is_sooner(a: Turn, b: Turn) -> Bool { a.due < b.due }
 pub type Dispatcher {
   pub readonly backlog: Backlog,
   pub readonly unsaved: List<Change>,  // what has happened to the backlog since it was last saved
+  pub readonly saved: ProofOnly<Backlog>,  // the backlog as it was then
   senders: Size,
   turns: Heap<Turn>,
   in_flight: Map<Text, Turn>,
@@ -30,6 +31,9 @@ pub type Dispatcher {
   }
   claim is_heap(@turns.items(), is_sooner)
   claim @in_flight.size <= @senders
+
+  // The backlog never changes without a note of it, so saving `unsaved` is enough.
+  claim leads_to(@saved, @unsaved, @backlog)
 
   // A parked parcel stays parked, with all its scans, whatever happens but a release.
   claim every method except [release] {
@@ -73,7 +77,14 @@ pub fn Dispatcher.new(take saved: Backlog, senders: Size, now: MonotonicTime) ->
     }
   }
 
-  Dispatcher { backlog: saved, unsaved: [], senders, turns, in_flight: Map() }
+  Dispatcher {
+    backlog: saved,
+    unsaved: [],
+    saved: proof_only(saved),
+    senders,
+    turns,
+    in_flight: Map(),
+  }
 }
 
 pub fn Dispatcher.add(edit self, scan: Scan, now: MonotonicTime) {
@@ -226,9 +237,10 @@ pub fn Dispatcher.is_idle(self) -> Bool {
 }
 
 pub fn Dispatcher.mark_saved(edit self) {
-  claim identical(self, Dispatcher { ..old self, unsaved: [] })
+  claim identical(self, Dispatcher { ..old self, unsaved: [], saved: proof_only(old @backlog) })
 
   @unsaved.clear()
+  @saved = proof_only(@backlog)
 }
 
 spec fn changes_only(parcel: Str, before: Backlog, after: Backlog) -> Bool {

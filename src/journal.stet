@@ -11,17 +11,24 @@ const log_name = "journal"
 data Record { changes: List<Change> }
 Record is Bytes { is_saved = true }
 
-pub unique type Journal { log: wal.BlockingLog }
+pub unique type Journal {
+  log: wal.BlockingLog,
+  pub readonly saved: ProofOnly<Backlog>,  // what its confirmed records lead to
+}
 
 // Creates the journal if there's none, and keeps other workers out of it until the program ends.
 pub fn open(folder: Path) -> (Journal, Backlog) {
+  claim if succeeds { identical(result.0.saved, result.1) }
+
   var saved = Backlog.new()
   log = wal.open_blocking(folder, log_name, record => replay(edit saved, record))
-  (Journal { log }, saved)
+  (Journal { log, saved: proof_only(saved) }, saved)
 }
 
 // Returns once the changes would survive a power cut. `after` is the backlog that they lead to.
 pub fn Journal.save(edit self, changes: [Change], after: Backlog) {
+  proved require leads_to(@saved, changes, after)
+  claim identical(@saved, if succeeds { after } else { old @saved })
   claim if succeeds { wal.BlockingLog.append returned _ }
 
   // It appends exactly these changes, once, in a form that `replay` reads back.
@@ -35,6 +42,7 @@ pub fn Journal.save(edit self, changes: [Change], after: Backlog) {
 
   _ = @log.repair()  // If this is needed and doesn't work, `append` reports why.
   @log.append(record_of(changes))
+  @saved = proof_only(after)
   @log.checkpoint_if_due(put => after.rebuild(change => put(record_of([change]))))
 }
 

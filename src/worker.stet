@@ -54,6 +54,14 @@ type Worker {
   next_release_check: MonotonicTime = MonotonicTime.distant_past(),
   outage: Text? = none,  // why calls have been failing, so that it's logged only once
 }
+  claim identical(@journal.saved, @dispatcher.saved)
+
+// Whether the journal leads to the same scans and rejections as are in memory, in the same order.
+spec fn Worker.is_all_saved(self) -> Bool {
+  every parcel: Text {
+    @journal.saved.held(parcel) == @dispatcher.backlog.held(parcel)
+  }
+}
 
 // Forwards scans until the input has ended and all that's left is parked, or until the task is
 // canceled.
@@ -135,10 +143,8 @@ fn Worker.work(edit self) {
 // Scans that were in flight are on disk already. What's left to save is the last answers, and the
 // input that's still in the pipe, which would be lost with the process.
 fn Worker.shut_down(edit self) {
-  claim if succeeds {
-    @dispatcher.unsaved.is_empty() and @intake.state is not :open
-  }
-
+  claim if succeeds { @dispatcher.unsaved.is_empty() and @is_all_saved() }
+  claim @intake.state is not :open
   claim before Worker.save(_) { Worker.take_answers returned _ }
 
   @take_answers()
@@ -152,6 +158,8 @@ fn Worker.shut_down(edit self) {
 // If input keeps coming, this stops exactly at the end of a line, so that the next reader of the
 // same pipe or file starts with a whole one.
 fn Worker.read_last_input(edit self) {
+  claim @intake.state is not :open
+
   start = Clock.monotonic()
   while @intake.state is :open {
     elapsed = Clock.monotonic() - start
@@ -174,7 +182,7 @@ fn Worker.print_unsaved_scans(self) {
 }
 
 fn Worker.start_calls(edit self) {
-  proved require @dispatcher.unsaved.is_empty()
+  proved require @dispatcher.unsaved.is_empty() and @is_all_saved()
   claim before calls(request) {
     if request is :put(queued) {
       last Dispatcher.start_next returned some(chosen) and queued == chosen
