@@ -25,3 +25,10 @@ test "a failed read isn't taken for the end of the input" {
   expect intake.accept(:canceled).is_empty() and intake.state is :open
   expect intake.accept(:failed(:other)).is_empty() and intake.state is :broken
 }
+
+test "blank lines are ignored, and a long one is read whole" {
+  var intake = Intake.new(), found = List<Scan>()
+  input = "\n \t\r\n" + " ".repeat(200_000) + line("a", 1)
+  for chunk in input.bytes.chunks(1 << 16) { found.append(intake.accept(:ok(chunk))) }
+  expect found == [scan("a", 1)] and intake.skipped_lines == 0
+}

@@ -63,6 +63,8 @@ pub fn read(folder: Path) -> Backlog {
 }
 
 fn replay(edit saved: Backlog, encoded: [u8]) -> Bool {
+  claim if result { bytes.try_decode<Record>(encoded) is not none }
+
   // A record that was written is accepted if its changes fit, and then has just their effect.
   claim every written: Record {
     if bytes.spells(encoded, written) {

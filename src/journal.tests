@@ -52,6 +52,12 @@ test "a record that doesn't fit is reported, and not skipped"
   expect read("state") fails error.Error { cause: :damaged, .. }
 }
 
+test "so is a record that can't be decoded" with Fs, Disk, FileInfo, FileControl = FakeDisk.new() {
+  var (journal, _) = open("state")
+  journal.log.append("not a record")
+  expect read("state") fails error.Error { cause: :damaged, .. }
+}
+
 // ## Faults during a compaction
 
 // Each round acknowledges the scan that the last one added for "c", so a compaction erases it.

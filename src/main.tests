@@ -360,6 +360,36 @@ test "a shutdown finishes the line that it's in" {
   })
 }
 
+test "a line that trickles in and never ends holds up a shutdown for only two seconds" {
+  at_depot(() => {
+    process = start_worker("")
+    wait(1s)
+    process.signal(:term)
+    for tick in 0..25 {
+      if tick <= 20 { expect process.exit_code() is none }
+      if process.exit_code() is none { process.type_text("x") }
+      wait(90ms)
+    }
+
+    expect process.exit_code() == 0 and process.stderr().contains("lines skipped: 1")
+  })
+}
+
+test "a shutdown waits for a slow disk" {
+  at_depot(() => {
+    process = start_worker("a1")
+    wait(1s)
+    set_disk_fault(:slow(10s))
+    process.signal(:term)
+    wait(20ms)
+    process.type_text(lines("a2"))
+    expect process.wait_for_exit(30s) == 0
+
+    set_disk_fault(:ok)
+    expect forward("").exit_code == 0 and recorded() == "a1 a2"
+  })
+}
+
 test "a shutdown after the input has ended keeps what's waiting for a retry" {
   at_depot(() => {
     set_peer("tracking", :down)

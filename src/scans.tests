@@ -35,4 +35,7 @@ test "what's sent says what the scanner said" (parcel: Name, event: Event, place
   reading = Reading { parcel, event, place, time: time.Timestamp.from_nanos(at) }
   sent = json.encode(parse(json.encode(reading)))
   expect json.decode<Reading>(sent) == reading
+
+  // A scan that couldn't be saved is printed in this form, and keeps its identifier when fed in.
+  expect json.encode(parse(sent)) == sent
 }
