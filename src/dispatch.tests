@@ -32,6 +32,14 @@ test "waits double from a second up to a minute, less up to half" (chance: Int) 
   expect dispatcher.next_due() is some(due) and due - acknowledged_at <= 1s
 }
 
+test "the wait grows after a rejection too" (chance: Int) {
+  var dispatcher = dispatcher_with(1, [scan("a", 1)])
+  for (outcome, full_wait) in [(refusal, 1s), (outage, 2s), (refusal, 4s)] {
+    failed_at = dispatcher.call(outcome, chance)
+    expect dispatcher.next_due() is some(due) and full_wait / 2 <= due - failed_at <= full_wait
+  }
+}
+
 test "outages neither count as rejections nor wipe them out" {
   var dispatcher = dispatcher_with(1, [scan("a", 1)])
   for _ in 0..3 {

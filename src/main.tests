@@ -107,6 +107,15 @@ test "each sender has a parcel of its own" {
   })
 }
 
+test "there are eight senders by default" {
+  at_depot(() => {
+    set_peer("tracking", :slow(5s))
+    _ = start_worker("a1 b1 c1 d1 e1 f1 g1 h1 i1")
+    wait(7s)
+    expect Peers.calls.size == 8
+  })
+}
+
 test "a call is given ten seconds" {
   at_depot(() => {
     set_peer("tracking", :slow(9900ms))
@@ -144,6 +153,37 @@ test "a failing call is retried after growing waits, and logged once" {
     }
 
     expect process.stderr().count("calls are failing") == 1
+  })
+}
+
+test "calls that failed together are retried at different times" {
+  at_depot(() => {
+    set_peer("tracking", :status(503))
+    _ = start_worker("a1 b1 c1 d1 e1 f1 g1 h1")
+    wait(400ms)
+    since = checkpoint()
+    wait(700ms)
+    times = since.outgoing_calls("POST /scans").map(call => call.at).sorted()
+    expect times.size == 8 and times[7] - times[0] > 100
+  })
+}
+
+test "an outage leaves no trace in how the next one is handled" {
+  at_depot(() => {
+    process = start_worker("", "--senders 1")
+    for number in 1..=2 {
+      set_peer("tracking", :status(503))
+      since = checkpoint()
+      process.type_text(lines("a{number} b{number} c{number}"))
+      wait(200ms)
+      expect since.outgoing_calls("POST /scans").size == 3
+
+      wait(1m)
+      set_peer("tracking", :ok)
+      wait(2m)
+      expect process.stderr().count("calls are failing") == number
+      expect process.stderr().count("answering again") == number
+    }
   })
 }
 
