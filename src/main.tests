@@ -21,6 +21,7 @@ shared type Tracker {
   ids: Map<Text, Text> = Map(),
   calls: List<Text> = [],
   refused: Set<Text> = Set(),  // the scans that it rejects
+  reason: Text = "unknown parcel",
 }
 
 Tracker is Peers {
@@ -39,7 +40,7 @@ Tracker is Peers {
     expect number == 1 or @recorded.has("{parcel}{number - 1}")
 
     if @refused.has(name) {
-      body = json.object().put("rejected", id).put("reason", "unknown parcel").finish()
+      body = json.object().put("rejected", id).put("reason", @reason).finish()
       return FakeResponse { status: 422, body }
     }
 
@@ -464,6 +465,27 @@ test "a running worker releases just the parcel that the operator names" {
     expect release("a") == CommandResult { stdout: "release requested for a\n" }
     wait(1m)
     expect recorded() == "a1 a2" and status().starts_with("scans kept: 1, parcels parked: 1")
+  })
+}
+
+test "one command releases several parcels" {
+  at_depot(() => {
+    Peers.refused = Set.of(["a1", "b1", "c1"])
+    expect forward("a1 b1 c1").exit_code == 3
+    Peers.refused.clear()
+    expect release("c a").exit_code == 0
+    expect forward("").exit_code == 3 and recorded() == "a1 c1"
+  })
+}
+
+test "status gives the reason of the rejection that parked the parcel" {
+  at_depot(() => {
+    Peers.refused.add("a1")
+    _ = start_worker("a1")
+    expect becomes_true(2s, () => calls_with("a1") == 2)
+    Peers.reason = "wrong depot"
+    wait(10s)
+    expect status().ends_with("was rejected: \"wrong depot\"\n")
   })
 }
 
