@@ -3,6 +3,8 @@
 import atexit
 import json
 import os
+import resource
+import signal
 import subprocess
 import sys
 import threading
@@ -22,9 +24,9 @@ def line(parcel, place):
     return json.dumps(scan) + "\n"
 
 
-def start(state, text="", port=port, stdin=subprocess.PIPE):
+def start(state, text="", port=port, stdin=subprocess.PIPE, **options):
     arguments = [program, "run", "--state", state, "--url", f"http://127.0.0.1:{port}"]
-    worker = subprocess.Popen(arguments, stdin=stdin, text=True)
+    worker = subprocess.Popen(arguments, stdin=stdin, text=True, **options)
     atexit.register(worker.kill)
     if text:
         worker.stdin.write(text)
@@ -104,6 +106,52 @@ def a_large_backlog_outlasts_an_outage_and_a_kill():
     assert len(service.calls) <= total + 8  # Only the calls in flight were repeated.
 
 
+def status_is_right_while_the_worker_compacts():
+    # A hundred scans stay, while enough large ones pass through for several compactions.
+    service.closed_places.add("nowhere")
+    worker = start("busy", line("B", "nowhere") + "".join(line("B", f"{n}") for n in range(99)))
+    wait_for(lambda: places("B"))
+    wait_for(lambda: "parked B" in command("status", "--state", "busy"))
+
+    def feed():
+        for n in range(300):
+            worker.stdin.write(line(f"C{n}", "x" * 100_000))
+        worker.stdin.close()
+
+    threading.Thread(target=feed, daemon=True).start()
+    while True:
+        has_ended = worker.poll() is not None
+        report = command("status", "--state", "busy")
+        assert "parcels parked: 1\n" in report and "holding 100\n" in report, report
+        if has_ended:
+            break
+    assert worker.returncode == 3 and report.startswith("scans kept: 100,")
+
+
+def scans_that_cannot_be_saved_are_printed_before_the_signal_ends_it():
+    total = 3000
+    with open("input", "w") as file:
+        file.writelines(line("D", f"{n}") for n in range(total))
+
+    # The journal has room for only the first of them.
+    def limit_files():
+        resource.setrlimit(resource.RLIMIT_FSIZE, (100 << 10, 100 << 10))
+
+    pipes = {"stdout": subprocess.PIPE, "stderr": subprocess.PIPE}
+    worker = start("cramped", port=port + 1, stdin=open("input"), preexec_fn=limit_files, **pipes)
+    assert any("can't save" in logged for logged in worker.stderr)
+    worker.terminate()
+    printed, _ = worker.communicate(timeout=60)
+    assert worker.returncode == -signal.SIGTERM and printed
+
+    worker = start("cramped", printed)
+    worker.stdin.close()
+    assert worker.wait(120) == 0
+    assert places("D") == [f"{n}" for n in range(total)]
+
+
 a_scan_in_flight_is_repeated_after_a_shutdown()
 a_parked_parcel_waits_for_its_release()
 a_large_backlog_outlasts_an_outage_and_a_kill()
+status_is_right_while_the_worker_compacts()
+scans_that_cannot_be_saved_are_printed_before_the_signal_ends_it()
