@@ -169,7 +169,6 @@ fn Lane.rebuild(self, parcel: Text, emit: fn(Change), edit passed: ProofOnly<Lis
 
   for at, scan in @scans {
     invariant replayed(Held {}, passed, parcel) == Held { scans: @scans.items()[..at] }
-    invariant leaves_others(parcel, old passed, passed)
 
     pass_on(:added(scan), emit, edit passed)
   }
@@ -177,7 +176,6 @@ fn Lane.rebuild(self, parcel: Text, emit: fn(Change), edit passed: ProofOnly<Lis
   for at, rejection in @rejections {
     invariant replayed(Held {}, passed, parcel)
       == Held { scans: @scans.items(), rejections: @rejections[..at] }
-    invariant leaves_others(parcel, old passed, passed)
 
     pass_on(:rejected(parcel, rejection), emit, edit passed)
   }

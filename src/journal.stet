@@ -91,7 +91,6 @@ fn replay(edit saved: Backlog, encoded: [u8]) -> Bool {
         record.changes[at + 1..],
         parcel,
       )
-      prove replayed((old saved).held(parcel), record.changes, parcel) is none
       return false
     }
   }

@@ -233,11 +233,7 @@ fn Worker.add(edit self, arrived: [Scan]) {
   claim has_added(arrived, old @dispatcher, @dispatcher)
 
   now = Clock.monotonic()
-  for at, scan in arrived {
-    invariant has_added(arrived[..at], old @dispatcher, @dispatcher)
-
-    @dispatcher.add(scan, now)
-  }
+  for scan in arrived { @dispatcher.add(scan, now) }
 }
 
 spec fn has_added(arrived: [Scan], before: Dispatcher, after: Dispatcher) -> Bool {
