@@ -79,6 +79,7 @@ pub fn run(folder: Path, service: tracking.Service, senders: Size) -> Summary {
 
   // A call only starts from the dispatcher's choice, and only ends by a sender's answer.
   claim never uses Dispatcher.start_next except [Worker.start_calls]
+  claim never uses Calls except [Worker.start_calls, send_scans]
   claim never uses tracking.Service.send except [send_scans]
   claim never uses Dispatcher.finish except [Worker.take_answers]
 
@@ -103,6 +104,7 @@ pub fn run(folder: Path, service: tracking.Service, senders: Size) -> Summary {
 // In a long outage so many parcels wait that one is always due. So a sender whose calls keep
 // failing rests between them, or it would call as fast as the service can fail.
 fn send_scans(service: tracking.Service) {
+  claim before calls(request) { request is not :put(_) }
   claim before tracking.Service.send(_, sent) {
     last queue.pop<Scan> returned :ok(popped) and sent == popped
   }
