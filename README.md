@@ -48,20 +48,57 @@ The worker sends `POST URL/scans`. The body is the scan with an `id` added, whic
 The wait before a retry doubles from 1 second up to 1 minute, less a random part of up to half.
 
 ## What's proved, and what's tested
-Proved, for every input:
+**Proved, for every input**
+
+Order and parking (src/dispatch.stet, src/backlog.stet):
 - The scheduler only hands out a parcel's oldest unacknowledged scan, and never while that parcel
-  has a call in flight or is parked (src/dispatch.stet).
+  has a call in flight or is parked.
 - Scans join their parcel's queue at the back. One only leaves from the front, unchanged, when its
   call is acknowledged. An answer or a release for one parcel changes no other's scans.
 - An outage leaves the backlog as it was, so only rejections can park a parcel. An answer counts as
   an acknowledgment or a rejection exactly when the table above says so (src/tracking.stet).
-- Every parcel that has scans and isn't parked is either in flight or has a turn to come. The
-  scheduler hands out a scan whenever a turn is due and there's room for another call.
-- Every change has been passed to the journal, without an error, before the next scan is handed
-  out, and before a shutdown succeeds (src/worker.stet).
+- A parked parcel stays parked until it's released. The worker only releases one whose request it
+  has just found, and only the `release` command makes a request, for a parcel that it was given.
+  That no two parkings share a request's name is only tested.
 
-Only tested: reading scans and making their identifiers, when turns fall due, that the senders make
-the calls and bring each answer back to the right parcel, that the journal reads back what was
-saved, signals, and that only the operator's request releases a parcel. src/main.tests runs the
-whole program against a fake service, with simulated outages, kills, power cuts and failing disks.
-test/run.py runs the built program with real signals and a backlog of 40,000 scans.
+Nobody is held up (src/dispatch.stet):
+- Every parcel that has scans and isn't parked is either in flight or has a turn to come. The
+  scheduler hands out a scan whenever a turn is due and there's room for another call, and it takes
+  the turn that has been due for longest.
+- A parcel's first scan, the scan after an acknowledgment, a released parcel and, at a start, every
+  parcel that isn't parked are due at once. A retry is due within a minute. Nothing that happens to
+  one parcel puts off another's turn. That the worker tells the scheduler the right time, and wakes
+  when a turn is due, is only tested.
+
+Sending (src/worker.stet, src/tracking.stet):
+- Only scans that the scheduler handed out are queued for the senders. A sender posts the scan that
+  it took, with that scan's identifier as the key, and reports the outcome for that scan's parcel.
+  That every scan and answer gets through the queues is only tested.
+
+Saving (src/worker.stet, src/journal.stet, src/backlog.stet):
+- Every scan that the input's reader returns joins the changes to save, in order. A shutdown stops
+  reading and takes the waiting answers before its last save.
+- Before a scan is handed out, and before a shutdown succeeds, every change has been appended to the
+  journal without an error. Those changes lead from the backlog that the worker started with to the
+  one in memory, with the same scans, identifiers and rejections, in the same order.
+- A record reads back as it was written, and replaying it has the effect that its changes had. One
+  that can't be decoded or doesn't fit is refused.
+- A compaction lists changes that build the same backlog from an empty one.
+- These proofs stop at Stet's server/wal. That each listed change is written to it, and that a start
+  gets every record back in order, is only tested.
+
+A run that finishes has the exit code that's listed above for its summary (src/main.stet). Making
+that summary, and the codes for other failures, are only tested.
+
+**Checked as it runs:** that an answer is for a parcel with a call in flight, and that the queues
+have room. If one failed, the worker would panic, and the next start would resume from the journal.
+
+**Only tested,** besides what's named above: reading scans and making their identifiers, how the
+waits grow, the 10 s limit, signals, `status`, and printing the scans that can't be saved.
+- src/main.tests runs the whole program against a fake service, with simulated outages, kills, power
+  cuts and failing disks.
+- src/journal.tests aims those machine faults at a compaction, and compacts under a reader at each
+  of its file operations. It uses a small program in place of the worker, which only compacts after
+  4 MiB.
+- test/run.py runs the built program with real signals, compactions, a save that fails and a backlog
+  of 40,000 scans.
