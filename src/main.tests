@@ -551,6 +551,14 @@ test "a request that's left over doesn't release a parcel that was parked again"
   })
 }
 
+test "a file in releases/ that isn't a request is left alone" {
+  at_depot(() => {
+    write_file("state/releases/v1.tar.gz", "the only copy")
+    expect forward("a1").exit_code == 0
+    expect read_file("state/releases/v1.tar.gz") == "the only copy"
+  })
+}
+
 test "nothing is released if a parcel isn't parked" {
   at_depot(() => {
     Peers.refused.add("a1")
