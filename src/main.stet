@@ -7,6 +7,7 @@ import cli
 import io
 import settings
 import sockets
+import ./journal
 import ./operator
 import ./releases
 import ./tracking
@@ -14,6 +15,15 @@ import ./worker
 
 // Nothing but the `release` command asks for a release.
 claim never uses releases.request except [operator.release]
+
+// The state folder may hold other people's files, so only these few functions can change any.
+claim never uses files except [
+  files.read,
+  journal.open,
+  journal.Journal.save,
+  releases.request,
+  releases.remove,
+]
 
 // Forwards parcel scans to a tracking service, in order for each parcel.
 data Options {

@@ -559,6 +559,29 @@ test "a file in releases/ that isn't a request is left alone" {
   })
 }
 
+test "no command touches a file that the program didn't make" (noise: Text) {
+  word = "{noise.percent_encode().first_bytes(20)}_"
+  id = samples.scan("a", 1).id
+  names = [
+    word,
+    "{word}-1",
+    id,
+    "{id}-",
+    "{id}-1{word}",
+    "{word}{id}-1",
+    "{word.pad_end(32, '0')}-1",
+  ]
+  paths = names.flat_map(name => ["state/{name}", "state/releases/{name}"])
+  at_depot(() => {
+    for path in paths { write_file(path, noise) }
+    Peers.refused.add("a1")
+    expect forward("a1").exit_code == 3 and status().contains("parked a")
+    Peers.refused.clear()
+    expect release("a").exit_code == 0 and forward("").exit_code == 0
+    for path in paths { expect read_file(path) == noise }
+  })
+}
+
 test "nothing is released if a parcel isn't parked" {
   at_depot(() => {
     Peers.refused.add("a1")
