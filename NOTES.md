@@ -26,6 +26,8 @@
 - A sender whose calls keep failing rests for up to 250 ms between them.
 - A worker looks for releases every second, or after a minute if it had trouble with the requests.
   `release` releases nothing unless every parcel that it names is parked.
+- Other files in the state folder are left alone, in releases/ too unless they're named like a
+  request.
 - At a signal, calls in flight are dropped, and are repeated at the next start. Input is read until
   it's quiet for 100 ms, or for a second and then to the end of the line. The log gives the number
   of the last whole line that was read, and later ones are for their writer to feed in again.

@@ -520,7 +520,11 @@ test "trouble with the requests holds up no parcel, and releases work again with
     Peers.refused.add("a1")
     process = start_worker("a1")
     wait(10s)
-    stray = if trouble is :cannot_list { "state/releases" } else { "state/releases/stray/file" }
+    stray = match trouble {
+      :cannot_list => "state/releases"
+      :cannot_remove => "state/releases/{samples.scan("z", 1).id}-1/file"
+    }
+
     write_file(stray, "")
     wait(2s)
     process.type_text(lines("b1"))

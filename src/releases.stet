@@ -1,8 +1,8 @@
 // How the operator's release reaches the worker, which is the only writer of the journal. A request
 // is an empty file in releases/, and waits there if no worker is running.
-import file_trees
 import io
 import ./backlog { Lane }
+import ./scans
 
 // A request is named after the rejection that parked the parcel. So one that's left over, as after
 // a crash, can't release the parcel again when it's next parked.
@@ -11,6 +11,12 @@ pub fn request_name(lane: Lane) -> Text? {
 
   if not lane.is_parked() { return none }
   "{(try lane.scans.first()).id}-{(try lane.rejections.last()).at.micros()}"
+}
+
+// The worker removes each request that it finds, so it mustn't take any other file for one.
+fn is_request_name(name: Str) -> Bool {
+  (id, time) = name.cut('-')
+  scans.is_id(id) and time?.to_int() is not none
 }
 
 pub fn request(folder: Path, name: Str) {
@@ -23,7 +29,7 @@ pub fn waiting(folder: Path) -> Set<Text> {
     return Set()
   }
 
-  Set.of(names.filter(name => not file_trees.is_unfinished(name)))
+  Set.of(names.filter(is_request_name))
 }
 
 pub fn is_requested(lane: Lane, requests: Set<Text>) -> Bool {

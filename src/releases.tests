@@ -15,3 +15,7 @@ test "a request matches one parcel, and only for the time that it was parked" {
   expect not is_requested(lane_of("a", [now, now, now + 1us]), requests)
   expect not is_requested(lane_of("a", [now, now]), requests)
 }
+
+test "every request is recognized, whatever the clock said" (parcel: scans.Name, at: Moment) {
+  expect is_request_name(request_name(lane_of(parcel, [at, at, at])) else panic("it's parked"))
+}

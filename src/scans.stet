@@ -5,6 +5,8 @@ import json { Json }
 import sha256
 import time
 
+const id_bytes = 16
+
 pub type Event = arrival | sorting | departure
 pub Event is Json, Bytes
 
@@ -22,7 +24,10 @@ data Reading is Json { parcel: Name, event: Event, place: Name, time: time.Times
 // be fed in again after a crash.
 pub fn parse(line: [u8]) -> Scan {
   reading = json.decode<Reading>(line)
-  id = codec.hex(sha256.sha256(json.encode(reading))[..16])
+  id = codec.hex(sha256.sha256(json.encode(reading))[..id_bytes])
   Reading { parcel, event, place, time: scanned_at } = reading
   Scan { id, parcel, event, place, time: scanned_at }
 }
+
+// Whether the text has the form of an identifier.
+pub fn is_id(text: Str) -> Bool { codec.from_hex(text)?.size == id_bytes }
