@@ -1,6 +1,7 @@
 // These tests run the real main against a fake tracking service, with a simulated disk, network and
 // clock. A scan is called by its parcel and its number, as in "a2".
 import json
+import shlex
 import sim
 import tasks
 import server/scenarios {
@@ -476,6 +477,21 @@ test "one command releases several parcels" {
     expect release("c a").exit_code == 0
     expect forward("").exit_code == 3 and recorded() == "a1 c1"
   })
+}
+
+// Parks the parcel, and then tries each word that `status` prints as the operand of `release`.
+fn can_be_released_from_status(parcel: Str) -> Bool {
+  Peers.refused.add("{parcel}1")
+  expect run_command(run_arguments(), input: line(parcel, 1) + line(parcel, 2)).exit_code == 3
+  Peers.refused.clear()
+  report = status()
+  report.words().any(word => release("-- {shlex.quote(word)}").exit_code == 0)
+    and forward("").exit_code == 0
+    and Peers.recorded == ["{parcel}1", "{parcel}2"]
+}
+
+test "a parcel whose name can't be typed can be released" {
+  at_depot(() => { expect can_be_released_from_status("P1\u{0}") })
 }
 
 test "status gives the reason of the rejection that parked the parcel" {
