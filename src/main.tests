@@ -12,6 +12,7 @@ import server/scenarios {
 import ./journal
 import ./releases
 import ./samples { line }
+import ./scans
 
 with scenarios, Peers = Tracker {}
 
@@ -492,6 +493,11 @@ fn can_be_released_from_status(parcel: Str) -> Bool {
 
 test "a parcel whose name can't be typed can be released" {
   at_depot(() => { expect can_be_released_from_status("P1\u{0}") })
+}
+
+test "what status prints is enough to release any parcel" (name: scans.Name, is_long: Bool) {
+  parcel = if is_long { name.pad_end(2000, 'x') } else { name }
+  at_depot(() => { expect can_be_released_from_status(parcel) })
 }
 
 test "status gives the reason of the rejection that parked the parcel" {
