@@ -34,7 +34,7 @@ data Options {
 type Command =
   | run(Run)                   // forward the scans on standard input, one JSON object to a line
   | status                     // count the unacknowledged scans, and list the parked parcels
-  | release(parcels: Parcels)  // let parked parcels be sent again
+  | release(parcels: Parcels)  // let parked parcels be sent again, by name or rejected scan's id
 
 data Run {
   url: cli.Setting,      // the tracking service's address

@@ -500,6 +500,17 @@ test "what status prints is enough to release any parcel" (name: scans.Name, is_
   at_depot(() => { expect can_be_released_from_status(parcel) })
 }
 
+test "a rejected scan's identifier releases just its own parcel, and no other identifier does" {
+  at_depot(() => {
+    Peers.refused = Set.of(["a1", "b1"])
+    expect forward("a1 a2 b1").exit_code == 3
+    Peers.refused.clear()
+    expect release(samples.scan("a", 2).id).exit_code == 1
+    expect release(samples.scan("b", 1).id).exit_code == 0
+    expect forward("").exit_code == 3 and recorded() == "b1"
+  })
+}
+
 test "status gives the reason of the rejection that parked the parcel" {
   at_depot(() => {
     Peers.refused.add("a1")

@@ -40,18 +40,26 @@ pub fn release(folder: Path, parcels: [Text]) {
   // Each request is for a parcel that the operator named, as it's parked now.
   claim before releases.request(_, name) {
     last load returned saved and any parcel in parcels {
-      saved.lanes.get(parcel) is some(lane) and releases.request_name(lane) == name
+      any key, lane in saved.lanes {
+        (key == parcel or lane.scans[0].id == parcel) and releases.request_name(lane) == name
+      }
     }
   }
 
   saved = load(folder)
-  names = parcels.map(parcel => {
-    lane = saved.lanes.get(parcel) else fail NotParked { parcel }
-    releases.request_name(lane) else fail NotParked { parcel }
-  })
-
+  names = parcels.map(parcel => request_for(saved, parcel) else fail NotParked { parcel })
   for at, parcel in parcels {
     releases.request(folder, names[at])
     Console.line("release requested for {parcel}")
   }
+}
+
+// A parcel's name may be impossible to type, so its rejected scan's identifier will do as well.
+fn request_for(saved: Backlog, parcel: Str) -> Text? {
+  if saved.lanes.get(parcel) is some(lane) { return releases.request_name(lane) }
+  for _, lane in saved.lanes {
+    if lane.scans[0].id == parcel { return releases.request_name(lane) }
+  }
+
+  none
 }
