@@ -316,6 +316,26 @@ test "input that's waiting at shutdown is saved, and half a line is reported" {
   })
 }
 
+// Gives each piece of input to a worker of its own, which is stopped before the next piece comes.
+// That's what restarts do to a pipe that outlives them.
+fn forward_across_restarts(pieces: [List<u8>]) {
+  for piece in pieces {
+    process = start_worker("")
+    process.type_bytes(piece)
+    wait(1s)
+    process.signal(:term)
+    expect process.wait_for_exit(1s) == 0
+  }
+}
+
+test "a scan whose line is cut in two by a restart isn't lost" {
+  input = lines("a1 b1 a2").into_bytes()
+  at_depot(() => {
+    forward_across_restarts([input[..input.size / 2], input[input.size / 2..]])
+    expect recorded() == "a1 a2 b1"
+  })
+}
+
 test "a whole scan whose newline hasn't come is saved at shutdown" {
   at_depot(() => {
     process = start_worker("")

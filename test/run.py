@@ -65,6 +65,22 @@ def a_scan_in_flight_is_repeated_after_a_shutdown():
     assert places("F") == ["1", "1", "2"] and len(service.recorded) == 2
 
 
+def a_restart_loses_nothing_from_a_writer_that_buffers():
+    # Such a writer sends whole blocks, so it nearly always pauses in the middle of a line.
+    text = "".join(line("W", f"{n}") for n in range(100)).encode()
+    reading, writing = os.pipe()
+    for block, last_whole_line in [(text[:4096], "48"), (text[4096:], "99")]:
+        worker = start("buffered", stdin=reading)
+        os.write(writing, block)
+        wait_for(lambda: last_whole_line in places("W"))
+        worker.terminate()
+        assert worker.wait(20) == 0
+
+    # A call that was in flight at the signal is repeated.
+    recorded = [scan["place"] for scan in service.recorded.values() if scan["parcel"] == "W"]
+    assert recorded == [f"{n}" for n in range(100)], recorded
+
+
 def a_parked_parcel_waits_for_its_release():
     worker = start("parking", line("P", "nowhere") + line("P", "2"))
     wait_for(lambda: places("P"))
@@ -151,6 +167,7 @@ def scans_that_cannot_be_saved_are_printed_before_the_signal_ends_it():
 
 
 a_scan_in_flight_is_repeated_after_a_shutdown()
+a_restart_loses_nothing_from_a_writer_that_buffers()
 a_parked_parcel_waits_for_its_release()
 a_large_backlog_outlasts_an_outage_and_a_kill()
 status_is_right_while_the_worker_compacts()
