@@ -336,6 +336,22 @@ test "a scan whose line is cut in two by a restart isn't lost" {
   })
 }
 
+test "wherever restarts cut the input, every scan is delivered once" (sizes: [u8; 5]) {
+  input = (line("ä ö", 1) + line("b", 1).replace("\n", "\r\n") + line("ä ö", 2)).into_bytes()
+  var pieces = List<List<u8>>(), at = 0
+  for size in sizes {
+    piece = input[at..].first_items(Int(size) % 100)
+    pieces.push(piece)
+    at += piece.size
+  }
+
+  at_depot(() => {
+    forward_across_restarts(pieces)
+    expect run_command(run_arguments(), input: input[at..]).exit_code == 0
+    expect Peers.calls.sorted() == ["b1", "ä ö1", "ä ö2"]
+  })
+}
+
 test "a whole scan whose newline hasn't come is saved at shutdown" {
   at_depot(() => {
     process = start_worker("")
