@@ -30,7 +30,11 @@
   request.
 - At a signal, calls in flight are dropped, and are repeated at the next start. Input is read until
   it's quiet for 100 ms, or for a second and then to the end of the line. The log gives the number
-  of the last whole line that was read, and later ones are for their writer to feed in again.
+  of the last whole line that was read, and later ones are for their writer to feed in again,
+  unless the next start reads the same pipe.
+- If a signal comes in the middle of a line, that half is logged and saved. The next start joins it
+  to its first line if that makes a scan, and otherwise logs it and drops it. A kill loses it, and
+  so does a shutdown whose save fails.
 - Once a save fails, as on a full disk, the worker neither reads nor sends, and tries again every
   second. It carries on within about half a minute of the disk working again. If it's stopped
   first, it prints the unsaved scans on standard output, as input for the next start, and ends by

@@ -10,10 +10,13 @@ pub type Intake {
   pub readonly state: State = :open,
   pub readonly skipped_lines: Int = 0,
   pub readonly is_mid_line: Bool = false,
+  pub readonly half_line: List<u8>,  // the start of a line that this or an earlier shutdown cut off
   lines: streams.LineReader,
 }
 
-pub fn Intake.new() -> Intake { Intake { lines: streams.LineReader.new(system.no_limit) } }
+pub fn Intake.new(take half_line: List<u8> = []) -> Intake {
+  Intake { half_line, lines: streams.LineReader.new(system.no_limit) }
+}
 
 // Returns the scans that this read completes. A line that isn't a scan is logged and skipped.
 pub fn Intake.accept(edit self, take result: Stdin.read) -> List<Scan> {
@@ -31,11 +34,16 @@ pub fn Intake.accept(edit self, take result: Stdin.read) -> List<Scan> {
   @scans_in([])  // The last line needn't end in a newline.
 }
 
-// Ends the input early. Half a line is treated as a last line, so it's reported if it isn't a scan.
+// Ends the input early. What has come of the last line is left in `half_line`, unless it's a scan.
 pub fn Intake.stop(edit self) -> List<Scan> {
   @state = :stopped
   Log.line("stopped reading after line {@lines.number}")
-  @scans_in([])
+  found = @scans_in([])
+  if not @half_line.is_empty() {
+    Log.line("the next line is unfinished: {@half_line.utf8_lossy()}")
+  }
+
+  found
 }
 
 fn Intake.break_off(edit self, reason: LogLine) {
@@ -46,16 +54,50 @@ fn Intake.break_off(edit self, reason: LogLine) {
 fn Intake.scans_in(edit self, take chunk: List<u8>) -> List<Scan> {
   var found = List<Scan>()
   while @next_line(edit chunk) {
-    line = @lines.line()
-    if line.trim().is_empty() { continue }
-    found.push(scans.parse(line) catch e {
-      Log.line("skipped line {@lines.number} ({e}): {line.utf8_lossy()}")
-      @skipped_lines += 1
-      continue
-    })
+    if @take_line() is some(scan) { found.push(scan) }
   }
 
   found
+}
+
+fn Intake.take_line(edit self) -> Scan? {
+  line = @lines.line()
+  is_cut_off = @state is :stopped
+
+  // Only the line itself can show whether this is the input that the last run was reading.
+  if not @half_line.is_empty() {
+    joined = concat([@half_line, line])
+    if scan_in(joined) is some(scan) {
+      @half_line.clear()
+      return scan
+    }
+
+    if is_cut_off and scan_in(line) is none {
+      @half_line = joined
+      return none
+    }
+
+    Log.line(
+      "dropped an unfinished line, as this input doesn't finish it: {@half_line.utf8_lossy()}"
+    )
+    @half_line.clear()
+  }
+
+  if line.trim().is_empty() { return none }
+  scans.parse(line) catch e {
+    if is_cut_off {
+      @half_line = line
+    } else {
+      Log.line("skipped line {@lines.number} ({e}): {line.utf8_lossy()}")
+      @skipped_lines += 1
+    }
+
+    none
+  }
+}
+
+fn scan_in(line: [u8]) -> Scan? {
+  scans.parse(line) catch _ { none }
 }
 
 fn Intake.next_line(edit self, edit chunk: List<u8>) -> Bool {

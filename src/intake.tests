@@ -32,3 +32,13 @@ test "blank lines are ignored, and a long one is read whole" {
   for chunk in input.bytes.chunks(1 << 16) { found.append(intake.accept(:ok(chunk))) }
   expect found == [scan("a", 1)] and intake.skipped_lines == 0
 }
+
+test "a line can be stopped at any byte, and finished by the next start" {
+  input = line("a \u{feff}ä", 1).into_bytes()
+  cut = each(0..input.size)
+  var before = Intake.new()
+  found = before.accept(:ok(input[..cut])) + before.stop()
+  var after = Intake.new(before.half_line)
+  expect found + after.accept(:ok(input[cut..])) == [scan("a \u{feff}ä", 1)]
+  expect after.half_line.is_empty() and before.skipped_lines + after.skipped_lines == 0
+}

@@ -7,6 +7,7 @@ import cli
 import io
 import settings
 import sockets
+import ./half_line
 import ./journal
 import ./operator
 import ./releases
@@ -19,6 +20,8 @@ claim never uses releases.request except [operator.release]
 // The state folder may hold other people's files, so only these few functions can change any.
 claim never uses files except [
   files.read,
+  half_line.save,
+  half_line.withdraw,
   journal.open,
   journal.Journal.save,
   releases.request,

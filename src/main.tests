@@ -308,8 +308,9 @@ test "input that's waiting at shutdown is saved, and half a line is reported" {
     process.signal(:term)
     wait(20ms)
     process.type_text(lines("a2 b1") + `{"parcel":"c`)
-    expect process.wait_for_exit(1s) == 0 and process.stderr().contains("skipped line 4")
-    expect process.stderr().contains("stopped reading after line 3")
+    expect process.wait_for_exit(1s) == 0
+      and process.stderr().contains("stopped reading after line 3")
+    expect process.stderr().contains(`the next line is unfinished: "{\x22parcel\x22:\x22c"`)
 
     set_peer("tracking", :ok)
     expect forward("").exit_code == 0 and recorded() == "a1 a2 b1"
@@ -349,6 +350,38 @@ test "wherever restarts cut the input, every scan is delivered once" (sizes: [u8
     forward_across_restarts(pieces)
     expect run_command(run_arguments(), input: input[at..]).exit_code == 0
     expect Peers.calls.sorted() == ["b1", "ä ö1", "ä ö2"]
+  })
+}
+
+test "half a line costs other input nothing" {
+  at_depot(() => {
+    forward_across_restarts([lines("a1").bytes[..30]])
+    result = forward(each("a1 b1", "b1 a1"))
+    expect result.exit_code == 0 and result.stderr.contains("dropped an unfinished line")
+    expect Peers.calls.sorted() == ["a1", "b1"] and not forward("c1").stderr.contains("unfinished")
+  })
+}
+
+test "half a line isn't joined to the end of another after a power cut" {
+  at_depot(() => {
+    forward_across_restarts([lines("a1").bytes[..30]])
+    process = start_worker("")
+    process.type_text(lines("a1")[30..] + lines("b1")[..30])
+    wait(1s)
+    power_loss()
+    expect run_command(run_arguments(), input: lines("b1")[30..]).exit_code == 3
+    expect Peers.calls == ["a1"]
+  })
+}
+
+test "a stop isn't a success if half a line can't be saved" {
+  at_depot(() => {
+    process = start_worker("")
+    process.type_text(lines("a1")[..30])
+    wait(1s)
+    set_disk_fault(:full)
+    process.signal(:term)
+    expect process.wait_for_exit(1s) == 143 and process.stderr().contains("line is unfinished")
   })
 }
 
@@ -436,6 +469,7 @@ test "a shutdown finishes the line that it's in" {
 
     expect process.exit_code() == 0 and process.stderr().contains("kept: 2")
     expect process.stderr().contains("lines skipped: 0")
+    expect not process.stderr().contains("unfinished")
   })
 }
 
@@ -450,7 +484,7 @@ test "a line that trickles in and never ends holds up a shutdown for only two se
       wait(90ms)
     }
 
-    expect process.exit_code() == 0 and process.stderr().contains("lines skipped: 1")
+    expect process.exit_code() == 0 and process.stderr().contains("the next line is unfinished")
   })
 }
 
@@ -786,6 +820,21 @@ test "whatever fails, input that's fed in again is recognized" {
   at_depot(() => {
     simulate(() => forward_or_stop("a1 b1 a2"))
     expect forward("a1 b1 a2").exit_code == 0 and recorded() == "a1 a2 b1"
+  })
+}
+
+test "whatever fails, half a line doesn't keep the next start from working" {
+  at_depot(() => {
+    simulate(() => {
+      process = start_worker("")
+      process.type_text(lines("a1")[..30])
+      wait(1s)
+      process.signal(:term)
+      expect process.wait_for_exit(10m) is not none
+      forward_or_stop("")
+    })
+
+    expect forward("a1").exit_code == 0 and Peers.calls == ["a1"]
   })
 }
 

@@ -7,6 +7,7 @@ import queue
 import tasks
 import ./backlog { Change }
 import ./dispatch { Dispatcher, Outcome }
+import ./half_line
 import ./intake { Intake }
 import ./journal { Journal }
 import ./releases
@@ -85,8 +86,9 @@ pub fn run(folder: Path, service: tracking.Service, senders: Size) -> Summary {
 
   // A signal during a long replay has to lead to an orderly shutdown too, or input would be lost.
   (log, saved) = tasks.uncanceled(forever, () => journal.open(folder))
+  unfinished = tasks.uncanceled(forever, () => half_line.withdraw(folder))
   dispatcher = Dispatcher.new(saved, senders, Clock.monotonic())
-  var worker = Worker { folder, journal: log, dispatcher, intake: Intake.new() }
+  var worker = Worker { folder, journal: log, dispatcher, intake: Intake.new(unfinished) }
 
   with Calls = queue.Queue<Scan>.new(senders),
       Answers = queue.Queue<Answer>.new(senders),
@@ -148,6 +150,9 @@ fn Worker.shut_down(edit self) {
   claim if succeeds { @dispatcher.unsaved.is_empty() and @is_all_saved() }
   claim @intake.state is not :open
   claim before Worker.save(_) { Worker.take_answers returned _ }
+  claim if succeeds {
+    last half_line.save(_, kept) returned _ and kept == @intake.half_line
+  }
 
   @take_answers()
   @read_last_input()
@@ -155,6 +160,8 @@ fn Worker.shut_down(edit self) {
     @print_unsaved_scans()
     fail e
   }
+
+  half_line.save(@folder, @intake.half_line)
 }
 
 // If input keeps coming, this stops exactly at the end of a line, so that the next reader of the
