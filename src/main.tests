@@ -362,6 +362,22 @@ test "half a line costs other input nothing" {
   })
 }
 
+test "a scan whose newline hasn't come is saved, even after half a line of other input" {
+  at_depot(() => {
+    forward_across_restarts([lines("a1").bytes[..30], lines("b1").trim().bytes])
+    expect forward("").exit_code == 0 and Peers.calls == ["b1"]
+  })
+}
+
+test "half a line that was saved survives a power cut" {
+  at_depot(() => {
+    forward_across_restarts([lines("a1").bytes[..30]])
+    power_loss()
+    expect run_command(run_arguments(), input: lines("a1")[30..]).exit_code == 0
+    expect Peers.calls == ["a1"]
+  })
+}
+
 test "half a line isn't joined to the end of another after a power cut" {
   at_depot(() => {
     forward_across_restarts([lines("a1").bytes[..30]])
@@ -640,6 +656,24 @@ test "trouble with the requests holds up no parcel, and releases work again with
     expect release("a").exit_code == 0
     wait(1m)
     expect recorded() == "a1 b1"
+  })
+}
+
+test "a signal while a release is being saved loses nothing, and isn't logged as trouble" {
+  at_depot(() => {
+    Peers.refused.add("a1")
+    process = start_worker("a1")
+    wait(10s)
+    Peers.refused.clear()
+    expect release("a").exit_code == 0
+    set_disk_fault(:slow(2s))
+    wait(1500ms)
+    process.signal(:term)
+    expect process.wait_for_exit(30s) == 0 and process.stderr().contains("released a")
+    expect not process.stderr().contains("can't")
+
+    set_disk_fault(:ok)
+    expect forward("").exit_code == 0 and recorded() == "a1"
   })
 }
 
