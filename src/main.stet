@@ -87,6 +87,8 @@ fn exit_code(summary: worker.Summary, was_stopped: Bool) -> u8 {
 fn refuse(message: LogLine) -> u8 { cli.report(cli.invalid("forwarder", message)) }
 
 fn perform(folder: Path, command: Command) -> u8 {
+  claim before operator.release(_, parcels) { command is :release(named) and parcels == named }
+
   match command {
     :run(options) => return run(folder, options)
     :status => operator.print_status(folder)

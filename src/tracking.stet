@@ -17,7 +17,8 @@ pub fn at(url: Url) -> Service {
 pub fn Service.send(self, scan: Scan) -> Outcome {
   // It posts this scan under its own identifier, and judges the answer by that identifier.
   claim before web.Client.send(_, _, call) {
-    call.body is :json(sent)
+    call.method == "POST"
+      and call.body is :json(sent)
       and sent == json.encode(scan)
       and call.headers.any(((name, key)) => name == "idempotency-key" and key == scan.id)
   }

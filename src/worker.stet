@@ -132,7 +132,12 @@ fn send_scans(service: tracking.Service) {
 // Each round saves before it sends. So a scan is on disk before it first goes out, and so is the
 // acknowledgment of the one before it.
 fn Worker.work(edit self) {
-  while not tasks.is_canceled() {
+  // Unless it's stopped, it goes on until the input is over and all that's left is parked.
+  claim last is_stopping returned true
+    or last Worker.save_when_possible returned false
+    or (@intake.state is not :open and last Dispatcher.is_idle returned true)
+
+  while not is_stopping() {
     handled = @take_releases()
     if not @save_when_possible() { return }
     @remove_requests(handled)
@@ -143,6 +148,9 @@ fn Worker.work(edit self) {
     @take_answers()
   }
 }
+
+// A claim can't name `tasks.is_canceled` itself.
+fn is_stopping() -> Bool { tasks.is_canceled() }
 
 // Scans that were in flight are on disk already. What's left to save is the last answers, and the
 // input that's still in the pipe, which would be lost with the process.
