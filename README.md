@@ -60,9 +60,10 @@ Order and parking (src/dispatch.stet, src/backlog.stet):
   an acknowledgment or a rejection exactly when the table above says so (src/tracking.stet).
 - A parked parcel stays parked until it's released. The worker only releases one whose request it
   has just found, and only the `release` command makes a request, for a parcel that it was given.
-  That no two parkings share a request's name is only tested.
+  That no two parkings share a request's name, and that every parked parcel can be released, are
+  only tested.
 
-Nobody is held up (src/dispatch.stet):
+Taking turns (src/dispatch.stet, src/worker.stet):
 - Every parcel that has scans and isn't parked is either in flight or has a turn to come. The
   scheduler hands out a scan whenever a turn is due and there's room for another call, and it takes
   the turn that has been due for longest.
@@ -70,6 +71,9 @@ Nobody is held up (src/dispatch.stet):
   parcel that isn't parked are due at once. A retry is due within a minute. Nothing that happens to
   one parcel puts off another's turn. That the worker tells the scheduler the right time, and wakes
   when a turn is due, is only tested.
+- Nothing is proved of how long a due turn waits for a sender. Parcels whose calls keep failing,
+  and which aren't parked, can delay the others (see NOTES.md).
+- Unless it's stopped, the worker goes on until its input is over and all that's left is parked.
 
 Sending (src/worker.stet, src/tracking.stet):
 - Only scans that the scheduler handed out are queued for the senders. A sender posts the scan that
@@ -85,11 +89,16 @@ Saving (src/worker.stet, src/journal.stet, src/backlog.stet):
 - A record reads back as it was written, and replaying it has the effect that its changes had. One
   that can't be decoded or doesn't fit is refused.
 - A compaction lists changes that build the same backlog from an empty one.
+- A shutdown only succeeds once it has passed the reader's unfinished line on to be saved. Saving
+  that line, and joining it to its other half, are only tested.
 - These proofs stop at Stet's server/wal. That each listed change is written to it, and that a start
   gets every record back in order, is only tested.
 
-A run that finishes has the exit code that's listed above for its summary (src/main.stet). Making
-that summary, and the codes for other failures, are only tested.
+The function that chooses a run's exit code follows the table above (src/main.stet). What it's
+given, that the run then exits with its answer, and the codes for other failures are only tested.
+
+Only the functions that keep the journal, the requests and the unfinished line can change a file.
+That they leave other people's files alone is only tested.
 
 **Checked as it runs:** that an answer is for a parcel with a call in flight, and that the queues
 have room. If one failed, the worker would panic, and the next start would resume from the journal.
@@ -101,5 +110,5 @@ waits grow, the 10 s limit, signals, `status`, and printing the scans that can't
 - src/journal.tests aims those machine faults at a compaction, and compacts under a reader at each
   of its file operations. It uses a small program in place of the worker, which only compacts after
   4 MiB.
-- test/run.py runs the built program with real signals, compactions, a save that fails and a backlog
-  of 40,000 scans.
+- test/run.py runs the built program with real signals, compactions, a save that fails, a pipe that
+  outlives a worker and a backlog of 40,000 scans.

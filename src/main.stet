@@ -72,7 +72,7 @@ fn run(folder: Path, options: Run) -> u8 {
 }
 
 fn exit_code(summary: worker.Summary, was_stopped: Bool) -> u8 {
-  // A run that wasn't stopped only reports success if it left nothing for anyone to look at.
+  // A run that wasn't stopped only reports success if it left no parked parcel or skipped line.
   claim (result == 1) == (summary.input is :broken)
   claim if summary.input is not :broken {
     is_clean = summary.parked_parcels <= 0 and summary.skipped_lines <= 0
