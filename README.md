@@ -29,6 +29,9 @@ Each scan is saved as it's read, so a kill or a power cut only loses input that 
 still taking in. Input can safely be fed in again, since a scan's identifier is a hash of what it
 says.
 
+To move or back up the state folder, stop the worker and copy the folder whole. **An incomplete copy
+can lose scans with no error.**
+
 | Exit code | Meaning |
 |-|-|
 | 0 | Done, or stopped by a signal with everything saved |
