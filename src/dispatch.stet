@@ -3,6 +3,7 @@
 import backoff
 import ./backlog { Backlog, Change, Rejection, leads_to, max_rejections }
 import ./scans { Scan }
+import ./turn_queue { Turn, TurnQueue }
 
 const first_wait = 1s
 const longest_wait = 1m
@@ -10,27 +11,26 @@ const longest_wait = 1m
 // How a call ended. `unavailable` is anything but the service's own verdict on the scan.
 pub type Outcome = acknowledged | rejected(Rejection) | unavailable(reason: Text)
 
-// When a parcel's first scan may go out, and how many calls with it have failed in this run.
-data Turn { parcel: Text, due: MonotonicTime, failures: Int }
-
-fn is_sooner(a: Turn, b: Turn) -> Bool { a.due < b.due }
-
 // A parcel that's parked or waiting for a retry doesn't occupy a sender.
 pub type Dispatcher {
   pub readonly backlog: Backlog,
   pub readonly unsaved: List<Change>,  // what has happened to the backlog since it was last saved
   pub readonly saved: ProofOnly<Backlog>,  // the backlog as it was then
   senders: Size,
-  turns: Heap<Turn>,
+  turns: TurnQueue,
   in_flight: Map<Text, Turn>,
+  failing_calls: Size,  // how many of those in flight are for failing scans
 }
   // Every parcel that has scans and isn't parked is either in flight or has exactly one turn to
   // come, and no other parcel is. So none is forgotten, and none is sent by two senders at once.
   claim every parcel: Text {
     turn_count(@turns, parcel) + Int(@in_flight.has(parcel)) == Int(is_sendable(@backlog, parcel))
   }
-  claim is_heap(@turns.items(), is_sooner)
   claim @in_flight.size <= @senders
+
+  // Failing scans never take more than half of the senders, unless there's only one.
+  claim @failing_calls == @in_flight.values().count(turn => turn.is_failing)
+  claim if @senders >= 2 { @failing_calls * 2 <= @senders }
 
   // The backlog never changes without a note of it, so saving `unsaved` is enough.
   claim leads_to(@saved, @unsaved, @backlog)
@@ -45,7 +45,7 @@ pub type Dispatcher {
     }
   }
 
-spec fn turn_count(turns: Heap<Turn>, parcel: Str) -> Int {
+spec fn turn_count(turns: TurnQueue, parcel: Str) -> Int {
   turns.items().count(turn => turn.parcel == parcel)
 }
 
@@ -54,12 +54,12 @@ spec fn is_sendable(pending: Backlog, parcel: Str) -> Bool {
 }
 
 // Whether the parcel has a turn that falls due no later than `time`.
-spec fn is_due(turns: Heap<Turn>, parcel: Str, time: MonotonicTime) -> Bool {
+spec fn is_due(turns: TurnQueue, parcel: Str, time: MonotonicTime) -> Bool {
   any turn in turns.items() { turn.parcel == parcel and turn.due <= time }
 }
 
 // Whether every other parcel still has the turn that it had, so that none was put off.
-spec fn keeps_other_turns(parcel: Str, before: Heap<Turn>, after: Heap<Turn>) -> Bool {
+spec fn keeps_other_turns(parcel: Str, before: TurnQueue, after: TurnQueue) -> Bool {
   every turn in before.items() { turn.parcel == parcel or after.items().has(turn) }
 }
 
@@ -70,11 +70,9 @@ pub fn Dispatcher.new(take saved: Backlog, senders: Size, now: MonotonicTime) ->
     if is_sendable(result.backlog, parcel) { is_due(result.turns, parcel, now) }
   }
 
-  var turns = Heap<Turn>()
+  var turns = TurnQueue.new()
   for parcel, lane in saved.lanes {
-    if not lane.is_parked() {
-      turns.push(Turn { parcel, due: now, failures: 0 }, is_sooner)
-    }
+    if not lane.is_parked() { turns.push(Turn { parcel, due: now, failures: 0 }) }
   }
 
   Dispatcher {
@@ -84,6 +82,7 @@ pub fn Dispatcher.new(take saved: Backlog, senders: Size, now: MonotonicTime) ->
     senders,
     turns,
     in_flight: Map(),
+    failing_calls: 0,
   }
 }
 
@@ -102,13 +101,13 @@ pub fn Dispatcher.add(edit self, scan: Scan, now: MonotonicTime) {
   }
 
   if not @backlog.lanes.has(scan.parcel) {
-    @turns.push(Turn { parcel: scan.parcel, due: now, failures: 0 }, is_sooner)
+    @turns.push(Turn { parcel: scan.parcel, due: now, failures: 0 })
   }
 
   record(edit @backlog, edit @unsaved, :added(scan))
 }
 
-// Returns a scan to send, if one is due and a sender is free. It's in flight until `finish`.
+// Returns a scan to send, if one is due and may have a sender. It's in flight until `finish`.
 pub fn Dispatcher.start_next(edit self, now: MonotonicTime) -> Scan? {
   proved require @unsaved.is_empty()
 
@@ -121,13 +120,15 @@ pub fn Dispatcher.start_next(edit self, now: MonotonicTime) -> Scan? {
 
   // Nothing holds up a parcel but its own wait, and the calls that are in flight.
   claim (result is not none)
-    == old (@in_flight.size < @senders and any turn in @turns.items() { turn.due <= now })
+    == old (any turn in @turns.items() { turn.due <= now and @has_sender_for(turn) })
 
-  // The parcel that has been due for longest goes first, so none is starved.
+  // Of the parcels that may go, the one that has been due for longest is first, so none is starved.
   claim if result is some(scan) {
     is_due(old @turns, scan.parcel, now)
       and keeps_other_turns(scan.parcel, old @turns, @turns)
-      and every turn in @turns.items() { is_due(old @turns, scan.parcel, turn.due) }
+      and every turn in @turns.items() {
+        if (old self).has_sender_for(turn) { is_due(old @turns, scan.parcel, turn.due) }
+      }
   } else {
     identical(@turns, old @turns)
   }
@@ -139,7 +140,8 @@ pub fn Dispatcher.start_next(edit self, now: MonotonicTime) -> Scan? {
   claim @backlog == old @backlog and @unsaved.is_empty()
 
   if (try @next_due()) > now { return none }
-  turn = @turns.pop(is_sooner) else panic("a turn is due")
+  turn = @turns.pop(@has_room_for_failing()) else panic("a turn is due")
+  if turn.is_failing { @failing_calls += 1 }
   scan = copy @backlog.lanes[turn.parcel].scans[0]
   @in_flight[scan.parcel] = turn
   scan
@@ -185,6 +187,7 @@ pub fn Dispatcher.finish(
   }
 
   turn = @in_flight.swap_remove(parcel) else panic("the parcel is in flight")
+  if turn.is_failing { @failing_calls -= 1 }
   match outcome {
     :acknowledged => {
       id = copy @backlog.lanes[parcel].scans[0].id
@@ -199,10 +202,11 @@ pub fn Dispatcher.finish(
     Turn { parcel, due: now, failures: 0 }
   } else {
     failures = turn.failures + 1
-    Turn { parcel, due: now + retry_wait(failures, chance), failures }
+    is_failing = outcome is :unavailable(_)
+    Turn { parcel, due: now + retry_wait(failures, chance), failures, is_failing }
   }
 
-  @turns.push(next, is_sooner)
+  @turns.push(next)
 }
 
 // Gives a parked parcel a fresh start, from the scan that was rejected.
@@ -216,23 +220,31 @@ pub fn Dispatcher.release(edit self, parcel: Str, now: MonotonicTime) {
   claim is_due(@turns, parcel, now) and keeps_other_turns(parcel, old @turns, @turns)
 
   record(edit @backlog, edit @unsaved, :released(parcel))
-  @turns.push(Turn { parcel, due: now, failures: 0 }, is_sooner)
+  @turns.push(Turn { parcel, due: now, failures: 0 })
 }
 
-// When `start_next` will have a scan, or none if no scan is waiting or no sender is free.
+// When `start_next` will have a scan, or none if no scan that's waiting may have a sender.
 pub fn Dispatcher.next_due(self) -> MonotonicTime? {
-  claim if @in_flight.size < @senders {
-    every turn in @turns.items() { result is some(due) and due <= turn.due }
+  claim every turn in @turns.items() {
+    if @has_sender_for(turn) { result is some(due) and due <= turn.due }
   }
 
-  if @in_flight.size < @senders { @turns.peek()?.due } else { none }
+  if @in_flight.size < @senders { @turns.next_due(@has_room_for_failing()) } else { none }
+}
+
+fn Dispatcher.has_room_for_failing(self) -> Bool { @failing_calls < max(@senders / 2, 1) }
+
+// Whether a sender is free, and taking it would leave failing scans with no more than half.
+spec fn Dispatcher.has_sender_for(self, turn: Turn) -> Bool {
+  @in_flight.size < @senders
+    and (not turn.is_failing or @senders == 1 or (@failing_calls + 1) * 2 <= @senders)
 }
 
 // True if all that's left, if anything, is parked.
 pub fn Dispatcher.is_idle(self) -> Bool {
   claim result == every parcel: Text { not is_sendable(@backlog, parcel) }
 
-  prove if @turns.peek() is some(turn) { is_sendable(@backlog, turn.parcel) }
+  prove if @turns.items().first() is some(turn) { is_sendable(@backlog, turn.parcel) }
   @in_flight.is_empty() and @turns.is_empty()
 }
 

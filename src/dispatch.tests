@@ -51,26 +51,76 @@ test "outages neither count as rejections nor wipe them out" {
   expect dispatcher.backlog.is_parked("a") and dispatcher.is_idle()
 }
 
+test "failing scans take turns at half of the senders, and leave the rest for others" {
+  (senders, share) = each((2, 1), (3, 1), (8, 4), (9, 4))
+  var dispatcher = dispatcher_with(senders, List.filled_by(12, number => scan("p{number}", 1)))
+  for _ in 0..12 { _ = dispatcher.call(outage) }
+
+  now = start + 1m
+  var retried = Set<Text>()
+  for round in 0..12 / share {
+    dispatcher.add(scan("good", round), now)
+    dispatcher.mark_saved()
+    var sent = List<Text>()
+    while dispatcher.start_next(now) is some(next) { sent.push(next.parcel) }
+    expect sent.size == share + 1 and sent[share] == "good"
+
+    // A scan that's kept back doesn't keep waking the worker.
+    dispatcher.finish("good", :acknowledged, now, 0)
+    expect dispatcher.next_due() is none
+    for parcel in sent[..share] {
+      dispatcher.finish(parcel, outage, now, 0)
+      retried.add(parcel)
+    }
+  }
+
+  expect retried.size == 12
+}
+
 // ## A model, written from the spec
 
 type Step = add | acknowledge | reject | time_out | release | restart
 
+type Senders = Int where 1 <= it <= 4
+
 type Model {
+  senders: Senders,
   unacknowledged: List<Scan> = [],
   in_flight: Set<Text> = Set(),
   rejections: Map<Text, Int> = Map(),
+  failing: Set<Text> = Set(),
+  waiting_since: Map<Text, Int> = Map(),  // the step at which each parcel got its turn
 }
 
 fn Model.is_parked(self, parcel: Str) -> Bool { @rejections.get(parcel) == 3 }
+
+fn Model.give_turns(edit self, step_number: Int) {
+  for left in @unacknowledged {
+    if not @in_flight.has(left.parcel) and not @is_parked(left.parcel) {
+      _ = @waiting_since.get_or_insert(left.parcel, step_number)
+    }
+  }
+}
+
+fn Model.has_sender_for(self, parcel: Str) -> Bool {
+  if @in_flight.size == @senders { return false }
+  if @senders == 1 or not @failing.has(parcel) { return true }
+  @in_flight.intersection(@failing).size < @senders / 2
+}
 
 fn Model.may_send(self, candidate: Scan) -> Bool {
   @unacknowledged.first_where(other => other.parcel == candidate.parcel) == candidate
     and not @in_flight.has(candidate.parcel)
     and not @is_parked(candidate.parcel)
+    and @has_sender_for(candidate.parcel)
 }
 
-test "it sends all that the spec allows and nothing else" (steps: List<(Parcel, Step)>) {
-  var dispatcher = dispatcher_with(2, []), model = Model {}, saved = Backlog.new(), now = start
+test "it sends all that the spec allows and nothing else" (
+  senders: Senders,
+  steps: List<(Parcel, Step)>,
+) {
+  var dispatcher = dispatcher_with(senders, []), model = Model { senders }
+  var saved = Backlog.new(), now = start
   for number, (which, step) in steps {
     parcel = which.name
     match step {
@@ -82,22 +132,27 @@ test "it sends all that the spec allows and nothing else" (steps: List<(Parcel, 
         dispatcher.finish(parcel, :acknowledged, now, number)
         first = model.unacknowledged.find_where(other => other.parcel == parcel)
         model.unacknowledged.remove(first else panic("a scan was in flight"))
+        model.failing.swap_remove(parcel)
         model.rejections.swap_remove(parcel)
       }
       :reject => if model.in_flight.swap_remove(parcel) {
         dispatcher.finish(parcel, refusal, now, number)
         model.rejections.increment(parcel)
+        model.failing.swap_remove(parcel)
       }
       :time_out => if model.in_flight.swap_remove(parcel) {
         dispatcher.finish(parcel, outage, now, number)
+        model.failing.add(parcel)
       }
       :release => if model.is_parked(parcel) {
         dispatcher.release(parcel, now)
         model.rejections.swap_remove(parcel)
       }
       :restart => {
-        dispatcher = Dispatcher.new(saved, 2, now)
+        dispatcher = Dispatcher.new(saved, senders, now)
         model.in_flight.clear()
+        model.failing.clear()
+        model.waiting_since.clear()
       }
     }
 
@@ -106,13 +161,16 @@ test "it sends all that the spec allows and nothing else" (steps: List<(Parcel, 
     expect saved.lanes == dispatcher.backlog.lanes
     expect saved.scan_count() == model.unacknowledged.size
 
-    now += 1m  // Every wait is over by then.
+    now += 2m  // Every wait is over before then.
+    model.give_turns(number)
     while dispatcher.start_next(now) is some(sent) {
       expect model.may_send(sent)
+      since = model.waiting_since.swap_remove(sent.parcel) else panic("it was waiting")
+      expect model.waiting_since.all((other, at) => at >= since or not model.has_sender_for(other))
       model.in_flight.add(sent.parcel)
     }
 
-    expect model.in_flight.size == 2 or not model.unacknowledged.any(left => model.may_send(left))
+    expect not model.unacknowledged.any(left => model.may_send(left))
     expect dispatcher.is_idle() == model.unacknowledged.all(left => model.is_parked(left.parcel))
   }
 }

@@ -24,6 +24,7 @@ shared type Tracker {
   calls: List<Text> = [],
   refused: Set<Text> = Set(),  // the scans that it rejects
   reason: Text = "unknown parcel",
+  faults: Map<Text, FakeResponse> = Map(),  // what these scans get in place of a verdict
 }
 
 Tracker is Peers {
@@ -41,6 +42,7 @@ Tracker is Peers {
     number = name.trim_prefix(parcel).to_int() else panic("a sample's place ends in its number")
     expect number == 1 or @recorded.has("{parcel}{number - 1}")
 
+    if @faults.get(name) is some(fault) { return fault }
     if @refused.has(name) {
       body = json.object().put("rejected", id).put("reason", @reason).finish()
       return FakeResponse { status: 422, body }
@@ -278,6 +280,56 @@ test "bad options are refused" {
   at_depot(() => {
     expect run_command("run --state state --url nowhere").exit_code == 2
     expect run_command("{run_arguments()} --senders 0").exit_code == 2
+  })
+}
+
+// ## Failing scans
+
+const server_error = FakeResponse { status: 500 }
+const hang = FakeResponse { status: 500, delay_ms: 15_000 }
+
+// Starts a worker with this many parcels, whose calls all get the fault.
+fn start_with_bad_parcels(count: Int, fault: FakeResponse, options: Str = "") -> HostProcess {
+  process = start_worker("", options)
+  for number in 0..count {
+    Peers.faults["bad{number}-1"] = fault
+    process.type_text(line("bad{number}-", 1))
+  }
+
+  process
+}
+
+test "a good parcel doesn't wait behind many that always get a 500" {
+  at_depot(() => {
+    process = start_with_bad_parcels(200, server_error)
+    expect becomes_true(1m, () => Peers.ids.size == 200)
+    process.type_text(lines("g1 g2"))
+    expect becomes_true(2s, () => Peers.recorded == ["g1", "g2"])
+    wait(20s)
+    expect status() == "scans kept: 200, parcels parked: 0\n"
+
+    Peers.faults.clear()
+    expect becomes_true(1m, () => Peers.recorded.size == 202)
+  })
+}
+
+test "calls that always hang take half of the senders, and each is tried again" {
+  (senders, share) = each((8, 4), (3, 1), (2, 1), (1, 1))
+  at_depot(() => {
+    process = start_with_bad_parcels(16, hang, "--senders {senders}")
+    expect becomes_true(3m, () => Peers.ids.size == 16)
+    since = checkpoint()
+    wait(12s)
+    process.type_text(lines("g1"))
+    expect becomes_true(1s, () => recorded() == "g1") == (senders > 1)
+    wait(3m)
+    expect Peers.faults.all((name, _) => calls_with(name) > 1) and recorded() == "g1"
+
+    // Each call is in flight for ten seconds.
+    starts =
+      since.outgoing_calls("POST /scans").filter(call => call.contains(`"bad`)).map(call => call.at)
+    in_flight = starts.map(at => starts.count(start => start <= at < start + 9900))
+    expect in_flight.max() == share
   })
 }
 
