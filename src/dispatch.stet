@@ -11,6 +11,9 @@ const longest_wait = 1m
 // How a call ended. `unavailable` is anything but the service's own verdict on the scan.
 pub type Outcome = acknowledged | rejected(Rejection) | unavailable(reason: Text)
 
+// A scan to send. It's failing if its last call in this run ended in an outage.
+pub data Call { scan: Scan, is_failing: Bool }
+
 // A parcel that's parked or waiting for a retry doesn't occupy a sender.
 pub type Dispatcher {
   pub readonly backlog: Backlog,
@@ -108,11 +111,11 @@ pub fn Dispatcher.add(edit self, scan: Scan, now: MonotonicTime) {
 }
 
 // Returns a scan to send, if one is due and may have a sender. It's in flight until `finish`.
-pub fn Dispatcher.start_next(edit self, now: MonotonicTime) -> Scan? {
+pub fn Dispatcher.start_next(edit self, now: MonotonicTime) -> Call? {
   proved require @unsaved.is_empty()
 
   // It's the oldest scan that its parcel has left, and that parcel is neither busy nor parked.
-  claim if result is some(scan) {
+  claim if result is some(Call { scan, .. }) {
     @backlog.scans_of(scan.parcel).first() == scan
       and not (old @in_flight).has(scan.parcel)
       and @backlog.rejection_count(scan.parcel) < max_rejections
@@ -123,7 +126,7 @@ pub fn Dispatcher.start_next(edit self, now: MonotonicTime) -> Scan? {
     == old (any turn in @turns.items() { turn.due <= now and @has_sender_for(turn) })
 
   // Of the parcels that may go, the one that has been due for longest is first, so none is starved.
-  claim if result is some(scan) {
+  claim if result is some(Call { scan, .. }) {
     is_due(old @turns, scan.parcel, now)
       and keeps_other_turns(scan.parcel, old @turns, @turns)
       and every turn in @turns.items() {
@@ -134,7 +137,7 @@ pub fn Dispatcher.start_next(edit self, now: MonotonicTime) -> Scan? {
   }
 
   claim every parcel: Text {
-    @in_flight.has(parcel) == ((old @in_flight).has(parcel) or result?.parcel == parcel)
+    @in_flight.has(parcel) == ((old @in_flight).has(parcel) or result?.scan.parcel == parcel)
   }
 
   claim @backlog == old @backlog and @unsaved.is_empty()
@@ -143,8 +146,9 @@ pub fn Dispatcher.start_next(edit self, now: MonotonicTime) -> Scan? {
   turn = @turns.pop(@has_room_for_failing()) else panic("a turn is due")
   if turn.is_failing { @failing_calls += 1 }
   scan = copy @backlog.lanes[turn.parcel].scans[0]
-  @in_flight[scan.parcel] = turn
-  scan
+  call = Call { scan, is_failing: turn.is_failing }
+  @in_flight[call.scan.parcel] = turn
+  call
 }
 
 // Takes the outcome of the call that's in flight for this parcel. `chance` is a random number,

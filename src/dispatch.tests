@@ -15,7 +15,7 @@ fn Dispatcher.call(edit self, outcome: Outcome, chance: Int = 0) -> MonotonicTim
   @mark_saved()
   now = @next_due() else panic("nothing is waiting")
   sent = @start_next(now) else panic("nothing is due")
-  @finish(sent.parcel, outcome, now, chance)
+  @finish(sent.scan.parcel, outcome, now, chance)
   now
 }
 
@@ -62,7 +62,7 @@ test "failing scans take turns at half of the senders, and leave the rest for ot
     dispatcher.add(scan("good", round), now)
     dispatcher.mark_saved()
     var sent = List<Text>()
-    while dispatcher.start_next(now) is some(next) { sent.push(next.parcel) }
+    while dispatcher.start_next(now) is some(next) { sent.push(next.scan.parcel) }
     expect sent.size == share + 1 and sent[share] == "good"
 
     // A scan that's kept back doesn't keep waking the worker.
@@ -163,8 +163,8 @@ test "it sends all that the spec allows and nothing else" (
 
     now += 2m  // Every wait is over before then.
     model.give_turns(number)
-    while dispatcher.start_next(now) is some(sent) {
-      expect model.may_send(sent)
+    while dispatcher.start_next(now) is some(Call { scan: sent, is_failing }) {
+      expect model.may_send(sent) and is_failing == model.failing.has(sent.parcel)
       since = model.waiting_since.swap_remove(sent.parcel) else panic("it was waiting")
       expect model.waiting_since.all((other, at) => at >= since or not model.has_sender_for(other))
       model.in_flight.add(sent.parcel)

@@ -313,6 +313,19 @@ test "a good parcel doesn't wait behind many that always get a 500" {
   })
 }
 
+test "the rests between failing scans' calls don't slow good scans" {
+  at_depot(() => {
+    process = start_with_bad_parcels(200, server_error)
+    wait(10s)
+    for number in 1..=20 {
+      process.type_text(line("g", number))
+      wait(20ms)
+      expect Peers.recorded.size == number
+      wait(500ms)
+    }
+  })
+}
+
 test "calls that always hang take half of the senders, and each is tried again" {
   (senders, share) = each((8, 4), (3, 1), (2, 1), (1, 1))
   at_depot(() => {

@@ -6,7 +6,7 @@ import json
 import queue
 import tasks
 import ./backlog { Change }
-import ./dispatch { Dispatcher, Outcome }
+import ./dispatch { Call, Dispatcher, Outcome }
 import ./half_line
 import ./intake { Intake }
 import ./journal { Journal }
@@ -28,10 +28,10 @@ const last_reading_time = 1s
 data Answer { parcel: Text, outcome: Outcome }
 
 // Each queue has room for all the calls that can be in flight, so nothing ever waits to be put.
-shared port Calls = queue.Queue<Scan> { handle }
+shared port Calls = queue.Queue<Call> { handle }
 shared port Answers = queue.Queue<Answer> { handle }
 
-fn calls(take request: queue.Request<Scan>) -> queue.Response<Scan> { Calls.handle(request) }
+fn calls(take request: queue.Request<Call>) -> queue.Response<Call> { Calls.handle(request) }
 
 fn answers(take request: queue.Request<Answer>) -> queue.Response<Answer> {
   Answers.handle(request)
@@ -90,7 +90,7 @@ pub fn run(folder: Path, service: tracking.Service, senders: Size) -> Summary {
   dispatcher = Dispatcher.new(saved, senders, Clock.monotonic())
   var worker = Worker { folder, journal: log, dispatcher, intake: Intake.new(unfinished) }
 
-  with Calls = queue.Queue<Scan>.new(senders),
+  with Calls = queue.Queue<Call>.new(senders),
       Answers = queue.Queue<Answer>.new(senders),
       Http = client.new_pool(quiet: true) {
     tasks.cancel_when(
@@ -105,10 +105,13 @@ pub fn run(folder: Path, service: tracking.Service, senders: Size) -> Summary {
 
 // In a long outage so many parcels wait that one is always due. So a sender whose calls keep
 // failing rests between them, or it would call as fast as the service can fail.
+//
+// After a failing scan, the rest is put off until the sender has another, and so comes out of their
+// share. If it rested at once, failing scans would soon have every sender resting.
 fn send_scans(service: tracking.Service) {
   claim before calls(request) { request is not :put(_) }
   claim before tracking.Service.send(_, sent) {
-    last queue.pop<Scan> returned :ok(popped) and sent == popped
+    last queue.pop<Call> returned :ok(popped) and sent == popped.scan
   }
 
   // An answer is that call's own outcome, and goes back to that scan's parcel.
@@ -120,13 +123,26 @@ fn send_scans(service: tracking.Service) {
   }
 
   var rests = backoff.Backoff.new(first_delay: 1ms, max_delay: longest_rest)
-  while queue.pop(calls) is :ok(scan) {
+  var rested_at = MonotonicTime.distant_past()
+  while queue.pop(calls) is :ok(Call { scan, is_failing }) {
+    if is_failing { rest_until(rested_at) }
     answer = Answer { parcel: scan.parcel, outcome: service.send(scan) }
     has_failed = answer.outcome is :unavailable(_)
     if has_failed and tasks.is_canceled() { return }  // That's a shutdown, and not an outage.
     if not queue.try_put(answers, answer) { panic("there's room for every call's answer") }
-    if has_failed { _ = tasks.sleep(rests.next_delay()) } else { rests.reset() }
+    if has_failed {
+      rested_at = Clock.monotonic() + rests.next_delay()
+      if not is_failing { rest_until(rested_at) }
+    } else {
+      rests.reset()
+      rested_at = MonotonicTime.distant_past()
+    }
   }
+}
+
+fn rest_until(time: MonotonicTime) {
+  now = Clock.monotonic()
+  if now < time { _ = tasks.sleep(time - now) }
 }
 
 // Each round saves before it sends. So a scan is on disk before it first goes out, and so is the
