@@ -346,6 +346,41 @@ test "calls that always hang take half of the senders, and each is tried again" 
   })
 }
 
+// Feeds in a scan for the parcel BAD, and then one for another parcel every 100 ms for 30 s.
+fn feed_steadily(process: HostProcess, after_each: fn()) {
+  process.type_text(line("BAD", 1))
+  for number in 0..300 {
+    process.type_text(line("good{number}-", 1))
+    wait(100ms)
+    after_each()
+  }
+}
+
+test "the log names a scan that keeps failing while others succeed, and it isn't parked" {
+  at_depot(() => {
+    Peers.faults["BAD1"] = server_error
+    process = start_worker("")
+    feed_steadily(process, () => {
+      expect process.stderr().count(": scan ") == Int(calls_with("BAD1") >= 3)
+    })
+
+    id = samples.scan("BAD", 1).id
+    (_, later) =
+      process.stderr().cut_text("failing BAD: scan {id}: \"status 500, with no verdict\"\n")
+    expect later is some(rest) and not rest.contains("failing")
+    expect calls_with("BAD1") > 3 and status() == "scans kept: 1, parcels parked: 0\n"
+  })
+}
+
+test "the log names no scan when every call fails" {
+  at_depot(() => {
+    set_peer("tracking", :status(503))
+    process = start_worker("")
+    feed_steadily(process, () => { expect not process.stderr().contains(": scan ") })
+    expect process.stderr().count("calls are failing") == 1
+  })
+}
+
 // ## Shutting down
 
 test "scans in flight are saved, and the next start repeats them and goes on in order" {

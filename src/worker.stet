@@ -10,6 +10,7 @@ import ./dispatch { Call, Dispatcher, Outcome }
 import ./half_line
 import ./intake { Intake }
 import ./journal { Journal }
+import ./outages { OutageLog }
 import ./releases
 import ./scans { Scan }
 import ./tracking
@@ -53,7 +54,7 @@ type Worker {
   intake: Intake,
   delivered: Int = 0,
   next_release_check: MonotonicTime = MonotonicTime.distant_past(),
-  outage: Text? = none,  // why calls have been failing, so that it's logged only once
+  outages: OutageLog = OutageLog.new(),
 }
   claim identical(@journal.saved, @dispatcher.saved)
 
@@ -291,13 +292,12 @@ fn Worker.report(edit self, answer: Answer) {
       Log.line("parked {answer.parcel}: {rejection.reason}")
     }
     :unavailable(reason) => {
-      if @outage != reason { Log.line("calls are failing, and will be retried: {reason}") }
-      @outage = reason
-      return
+      scan = @dispatcher.backlog.lanes[answer.parcel].scans[0]
+      return @outages.note_outage(scan, reason, @delivered)
     }
   }
 
-  if @outage.take() is not none { Log.line("the service is answering again") }
+  @outages.note_verdict(answer.parcel)
 }
 
 // Releases the parcels that the operator has asked for, and returns the requests that it saw.
