@@ -666,6 +666,17 @@ test "one command releases several parcels" {
   })
 }
 
+test "a release whose output is closed still requests every parcel" {
+  at_depot(() => {
+    Peers.refused = Set.of(["a1", "b1", "c1"])
+    expect forward("a1 b1 c1").exit_code == 3
+    process = start_command("release --state state a b c")
+    process.close_output()
+    code = process.wait_for_exit(1s)
+    expect status().count("(release requested)") == 3 and code == 0
+  })
+}
+
 // Parks the parcel, and then tries each word that `status` prints as the operand of `release`.
 fn can_be_released_from_status(parcel: Str) -> Bool {
   Peers.refused.add("{parcel}1")

@@ -96,6 +96,30 @@ def a_parked_parcel_waits_for_its_release():
     assert worker.wait(20) == 0
 
 
+def a_release_requests_every_parcel_whatever_becomes_of_its_output():
+    # The names are long, so that a hundred lines of output overfill a pipe.
+    parcels = [f"R{n}".ljust(900, "x") for n in range(400)]
+    service.closed_places.add("nowhere")
+    worker = start("output", "".join(line(p, "nowhere") for p in parcels), stderr=subprocess.DEVNULL)
+    worker.stdin.close()
+    assert worker.wait(120) == 3
+
+    def release(names, output):
+        return subprocess.Popen([program, "release", "--state", "output", *names], stdout=output)
+
+    def requested():
+        return command("status", "--state", "output").count("(release requested)")
+
+    reading, closed = os.pipe()
+    os.close(reading)
+    assert (release(parcels[:200], closed).wait(120), requested()) == (0, 200)
+    assert (release(parcels[200:300], open("/dev/full", "w")).wait(120), requested()) == (0, 300)
+
+    unread = release(parcels[300:], subprocess.PIPE)
+    wait_for(lambda: requested() == 400)
+    assert unread.communicate(timeout=120)[0].count(b"\n") == 100 and unread.returncode == 0
+
+
 def a_large_backlog_outlasts_an_outage_and_a_kill():
     parcels, scans_each = 2000, 20
     total = parcels * scans_each
@@ -169,6 +193,7 @@ def scans_that_cannot_be_saved_are_printed_before_the_signal_ends_it():
 a_scan_in_flight_is_repeated_after_a_shutdown()
 a_restart_loses_nothing_from_a_writer_that_buffers()
 a_parked_parcel_waits_for_its_release()
+a_release_requests_every_parcel_whatever_becomes_of_its_output()
 a_large_backlog_outlasts_an_outage_and_a_kill()
 status_is_right_while_the_worker_compacts()
 scans_that_cannot_be_saved_are_printed_before_the_signal_ends_it()
