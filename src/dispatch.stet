@@ -27,9 +27,10 @@ pub type Dispatcher {
   // Every parcel that has scans and isn't parked is either in flight or has exactly one turn to
   // come, and no other parcel is. So none is forgotten, and none is sent by two senders at once.
   claim every parcel: Text {
-    turn_count(@turns, parcel) + Int(@in_flight.has(parcel)) == Int(is_sendable(@backlog, parcel))
+    @turns.count_of(parcel) + Int(@in_flight.has(parcel)) == Int(is_sendable(@backlog, parcel))
   }
   claim @in_flight.size <= @senders
+  claim every method { @senders == old @senders }
 
   // Failing scans never take more than half of the senders, unless there's only one.
   claim @failing_calls == @in_flight.values().count(turn => turn.is_failing)
@@ -48,10 +49,6 @@ pub type Dispatcher {
     }
   }
 
-spec fn turn_count(turns: TurnQueue, parcel: Str) -> Int {
-  turns.items().count(turn => turn.parcel == parcel)
-}
-
 spec fn is_sendable(pending: Backlog, parcel: Str) -> Bool {
   pending.scans_of(parcel).size > 0 and pending.rejection_count(parcel) < max_rejections
 }
@@ -61,6 +58,11 @@ spec fn is_due(turns: TurnQueue, parcel: Str, time: MonotonicTime) -> Bool {
   any turn in turns.items() { turn.parcel == parcel and turn.due <= time }
 }
 
+// Whether the parcel is waiting with a scan that counts as failing.
+spec fn waits_as_failing(turns: TurnQueue, parcel: Str) -> Bool {
+  any turn in turns.items() { turn.parcel == parcel and turn.is_failing }
+}
+
 // Whether every other parcel still has the turn that it had, so that none was put off.
 spec fn keeps_other_turns(parcel: Str, before: TurnQueue, after: TurnQueue) -> Bool {
   every turn in before.items() { turn.parcel == parcel or after.items().has(turn) }
@@ -68,7 +70,8 @@ spec fn keeps_other_turns(parcel: Str, before: TurnQueue, after: TurnQueue) -> B
 
 // Takes up a saved backlog, all of which is due at once unless it's parked.
 pub fn Dispatcher.new(take saved: Backlog, senders: Size, now: MonotonicTime) -> Dispatcher {
-  claim result.backlog == old saved and result.in_flight.is_empty()
+  claim result.backlog == old saved and result.in_flight.is_empty() and result.senders == senders
+  claim every parcel: Text { not waits_as_failing(result.turns, parcel) }
   claim every parcel: Text {
     if is_sendable(result.backlog, parcel) { is_due(result.turns, parcel, now) }
   }
@@ -98,7 +101,9 @@ pub fn Dispatcher.add(edit self, scan: Scan, now: MonotonicTime) {
 
   // A parcel's first scan is due at once, and a later one changes nobody's turn.
   claim if (old @backlog).scans_of(scan.parcel).size == 0 {
-    is_due(@turns, scan.parcel, now) and keeps_other_turns(scan.parcel, old @turns, @turns)
+    is_due(@turns, scan.parcel, now)
+      and not waits_as_failing(@turns, scan.parcel)
+      and keeps_other_turns(scan.parcel, old @turns, @turns)
   } else {
     identical(@turns, old @turns)
   }
@@ -136,6 +141,13 @@ pub fn Dispatcher.start_next(edit self, now: MonotonicTime) -> Call? {
     identical(@turns, old @turns)
   }
 
+  // A failing scan's call counts toward their limit, and no other does.
+  claim if result is some(call) {
+    call.is_failing == waits_as_failing(old @turns, call.scan.parcel)
+      and @in_flight.get(call.scan.parcel)?.is_failing == call.is_failing
+  }
+
+  claim every parcel, turn in old @in_flight { @in_flight.get(parcel) == turn }
   claim every parcel: Text {
     @in_flight.has(parcel) == ((old @in_flight).has(parcel) or result?.scan.parcel == parcel)
   }
@@ -184,10 +196,13 @@ pub fn Dispatcher.finish(
     is_due(@turns, parcel, if outcome is :acknowledged { now } else { now + 1m })
   }
 
+  // A scan is failing exactly when its last call ended in an outage.
+  claim waits_as_failing(@turns, parcel) == (outcome is :unavailable(_))
+
   claim keeps_other_turns(parcel, old @turns, @turns)
   claim changes_only(parcel, before, @backlog)
   claim every other: Text {
-    @in_flight.has(other) == (other != parcel and (old @in_flight).has(other))
+    @in_flight.get(other) == if other == parcel { none } else { (old @in_flight).get(other) }
   }
 
   turn = @in_flight.swap_remove(parcel) else panic("the parcel is in flight")
@@ -222,6 +237,7 @@ pub fn Dispatcher.release(edit self, parcel: Str, now: MonotonicTime) {
   claim @in_flight == old @in_flight
   claim @unsaved == old @unsaved + [:released(parcel)]
   claim is_due(@turns, parcel, now) and keeps_other_turns(parcel, old @turns, @turns)
+  claim not waits_as_failing(@turns, parcel)
 
   record(edit @backlog, edit @unsaved, :released(parcel))
   @turns.push(Turn { parcel, due: now, failures: 0 })

@@ -20,6 +20,11 @@ pub fn TurnQueue.new() -> TurnQueue { TurnQueue {} }
 
 pub spec fn TurnQueue.items(self) -> [Turn] { @failing.items() + @others.items() }
 
+pub spec fn TurnQueue.count_of(self, parcel: Str) -> Int {
+  @failing.items().count(turn => turn.parcel == parcel)
+    + @others.items().count(turn => turn.parcel == parcel)
+}
+
 pub fn TurnQueue.is_empty(self) -> Bool { @failing.is_empty() and @others.is_empty() }
 
 pub fn TurnQueue.push(edit self, take turn: Turn) {
