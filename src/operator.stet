@@ -46,12 +46,33 @@ pub fn release(folder: Path, parcels: [Text]) {
     }
   }
 
+  // It's all or none: nothing is requested unless each has a request, and none is left out.
+  claim before releases.request(_, _) {
+    last load returned saved and every parcel in parcels { request_for(saved, parcel) is not none }
+  }
+
+  claim if succeeds {
+    last load returned saved and every parcel in parcels {
+      request_for(saved, parcel) is some(name) and releases.request(_, name) returned _
+    }
+  }
+
+  // A print can block or end the program, so none comes before a request.
+  claim never uses Console except [confirm]
+  claim never uses Stdout except [confirm]
+  claim never uses Log except [confirm]
+  claim before releases.request(_, _) { confirm never called }
+
   saved = load(folder)
   names = parcels.map(parcel => request_for(saved, parcel) else fail NotParked { parcel })
   for at, parcel in parcels {
     releases.request(folder, names[at])
-    Console.line("release requested for {parcel}")
+    confirm([parcel])
   }
+}
+
+fn confirm(parcels: [Text]) {
+  for parcel in parcels { Console.line("release requested for {parcel}") }
 }
 
 // A parcel's name may be impossible to type, so its rejected scan's identifier will do as well.
