@@ -36,7 +36,7 @@ None.
   scan's call only delays other failing scans.
 - A worker looks for releases every second, or after a minute if it had trouble with the requests.
   `release` releases nothing unless every parcel that it names is parked, and then requests them
-  all, whether or not its output can be written.
+  all, whether or not its output can be written. It exits with 0 if it requested them all.
 - Other files in the state folder are left alone, in releases/ too unless they're named like a
   request.
 - At a signal, calls in flight are dropped, and are repeated at the next start. Input is read until

@@ -677,6 +677,22 @@ test "a release whose output is closed still requests every parcel" {
   })
 }
 
+test "a release that can't make one of its requests says so, even if its output is closed" {
+  is_closed = each(false, true)
+  at_depot(() => {
+    Peers.refused = Set.of(["a b1", "c1"])
+    expect run_command(run_arguments(), input: line("a b", 1) + line("c", 1)).exit_code == 3
+    saved = main_host().run_function(() => journal.read("state"))
+    name = releases.request_name(saved.lanes["c"]) else panic("it's parked")
+    write_file("state/releases/{name}/in-the-way", "")
+
+    process = start_command("release --state state 'a b' c")
+    if is_closed { process.close_output() }
+    expect process.wait_for_exit(1s) == 1 and process.stderr().contains(name)
+    expect process.stdout() == if is_closed { "" } else { "release requested for \"a b\"\n" }
+  })
+}
+
 // Parks the parcel, and then tries each word that `status` prints as the operand of `release`.
 fn can_be_released_from_status(parcel: Str) -> Bool {
   Peers.refused.add("{parcel}1")

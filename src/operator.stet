@@ -1,5 +1,6 @@
 // The operator's commands, which work whether or not a worker is running.
 import error
+import io
 import ./backlog { Backlog }
 import ./journal
 import ./releases
@@ -65,14 +66,25 @@ pub fn release(folder: Path, parcels: [Text]) {
 
   saved = load(folder)
   names = parcels.map(parcel => request_for(saved, parcel) else fail NotParked { parcel })
-  for at, parcel in parcels {
-    releases.request(folder, names[at])
-    confirm([parcel])
+  for at, name in names {
+    releases.request(folder, name) catch e {
+      confirm(parcels[..at])
+      fail e
+    }
   }
+
+  confirm(parcels)
 }
 
+// Lost output doesn't end the command, so that its exit code and its error are about the requests.
 fn confirm(parcels: [Text]) {
-  for parcel in parcels { Console.line("release requested for {parcel}") }
+  for parcel in parcels {
+    line: LogLine = "release requested for {parcel}"
+    io.write_stdout("{line}\n") catch e {
+      if e.reason is not :closed { Log.line("can't print which releases were requested: {e}") }
+      return
+    }
+  }
 }
 
 // A parcel's name may be impossible to type, so its rejected scan's identifier will do as well.
