@@ -469,6 +469,19 @@ test "a scan whose newline hasn't come is saved, even after half a line of other
   })
 }
 
+test "a line that's cut in two isn't lost behind another that was never finished" {
+  (a, b) = (lines("a1").into_bytes(), lines("b1 b2").into_bytes())
+  at_depot(() => {
+    forward_across_restarts([a[..30], b[..30]])
+    result = run_command(run_arguments(), input: b[30..])
+    expect Peers.calls == ["b1", "b2"] and result.exit_code == 0
+    expect result.stderr.count("dropped") == 1
+    expect result.stderr.contains(
+      `finish it: "{\x22parcel\x22:\x22a\x22,\x22event\x22:\x22sorting"`
+    )
+  })
+}
+
 test "half a line that was saved survives a power cut" {
   at_depot(() => {
     forward_across_restarts([lines("a1").bytes[..30]])
