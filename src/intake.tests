@@ -42,3 +42,39 @@ test "a line can be stopped at any byte, and finished by the next start" {
   expect found + after.accept(:ok(input[cut..])) == [scan("a \u{feff}ä", 1)]
   expect after.half_line.is_empty() and before.skipped_lines + after.skipped_lines == 0
 }
+
+// A writer sends a line in pieces of these sizes, with a stop after each. It then either sends the
+// rest, or never comes back.
+data Writer { sizes: List<u8>, comes_back: Bool }
+
+test "stops lose no line that was fed in whole, whatever was left unfinished before it" (
+  writers: List<Writer>,
+) {
+  var intake = Intake.new(), found = List<Scan>(), whole = List<Scan>()
+  for number, writer in writers {
+    var rest = copy line("ä {number}", 1).trim().bytes
+    for size in writer.sizes.first_items(3) {
+      piece = copy rest.first_items(Int(size) % 50 + 1)
+      rest.remove_range(0, piece.size)
+      if not piece.is_empty() { found.append(intake.accept(:ok(piece))) }
+      found.append(intake.stop())
+      expect intake.skipped_lines == 0
+      intake = Intake.new(intake.half_line)
+    }
+
+    if writer.comes_back { found.append(intake.accept(:ok(concat([rest, "\n"])))) }
+    if writer.comes_back or rest.is_empty() { whole.push(scan("ä {number}", 1)) }
+    expect found == whole
+  }
+}
+
+test "two stops don't lose a line that has another scan inside it" {
+  (start, inner) = (`{"previous":`, line("b", 1).trim())
+  var intake = Intake.new()
+  for piece in [start, inner] {
+    _ = intake.accept(:ok(copy piece.bytes)) + intake.stop()
+    intake = Intake.new(intake.half_line)
+  }
+
+  expect intake.accept(:ok(concat([",", line("a", 1)[1..]]))) == [scan("a", 1)]
+}
