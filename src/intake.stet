@@ -6,11 +6,13 @@ import ./scans { Scan }
 // `stopped` means that the worker shut down before the input ended.
 pub type State = open | ended | broken | stopped
 
+// `half_line` is what shutdowns have cut off since the last whole line, with a newline between one
+// run's piece and the next. Each piece may carry on from the one before it, or begin other input.
 pub type Intake {
   pub readonly state: State = :open,
   pub readonly skipped_lines: Int = 0,
   pub readonly is_mid_line: Bool = false,
-  pub readonly half_line: List<u8>,  // the start of a line that this or an earlier shutdown cut off
+  pub readonly half_line: List<u8>,
   lines: streams.LineReader,
 }
 
@@ -40,7 +42,7 @@ pub fn Intake.stop(edit self) -> List<Scan> {
   Log.line("stopped reading after line {@lines.number}")
   found = @scans_in([])
   if not @half_line.is_empty() {
-    Log.line("the next line is unfinished: {@half_line.utf8_lossy()}")
+    Log.line("the next line is unfinished: {@pieces().join("").utf8_lossy()}")
   }
 
   found
@@ -61,28 +63,19 @@ fn Intake.scans_in(edit self, take chunk: List<u8>) -> List<Scan> {
 }
 
 fn Intake.take_line(edit self) -> Scan? {
-  line = @lines.line()
   is_cut_off = @state is :stopped
 
-  // Only the line itself can show whether this is the input that the last run was reading.
   if not @half_line.is_empty() {
-    joined = concat([@half_line, line])
-    if scan_in(joined) is some(scan) {
-      @half_line.clear()
-      return scan
-    }
-
-    if is_cut_off and scan_in(line) is none {
-      @half_line = joined
+    if @finish_half_line() is some(scan) { return scan }
+    if is_cut_off {
+      @half_line = concat([@half_line, "\n", @lines.line()])
       return none
     }
 
-    Log.line(
-      "dropped an unfinished line, as this input doesn't finish it: {@half_line.utf8_lossy()}"
-    )
-    @half_line.clear()
+    @drop_half_line(@pieces().join(""))
   }
 
+  line = @lines.line()
   if line.trim().is_empty() { return none }
   scans.parse(line) catch e {
     if is_cut_off {
@@ -96,8 +89,42 @@ fn Intake.take_line(edit self) -> Scan? {
   }
 }
 
-fn scan_in(line: [u8]) -> Scan? {
-  scans.parse(line) catch _ { none }
+// Returns the scan that the current line completes. It may have begun with any of the pieces, or
+// after them all, so this tries each.
+fn Intake.finish_half_line(edit self) -> Scan? {
+  pieces = @pieces()
+  joined = concat([pieces.join(""), @lines.line()])
+  var may_be_nested = false
+  for first in 0..=pieces.size {
+    start = pieces[..first].sum(piece => piece.size)
+    scan = scans.parse(joined[start..]) catch e {
+      ends_too_soon = e.cause is :not_json and e.offset == joined.size - start
+      if ends_too_soon { may_be_nested = true }
+      continue
+    }
+
+    if may_be_nested and @state is :stopped {
+      // The scan may be an extra field of a longer line, so that's kept, with the field emptied.
+      @half_line = concat([pieces[..first].join("\n"), `{}`])
+    } else {
+      @drop_half_line(joined[..start])
+    }
+
+    return scan
+  }
+
+  none
+}
+
+fn Intake.pieces(self) -> List<List<u8>> { @half_line.split('\n').map(piece => copy piece) }
+
+// `unused` is the part of it that didn't go into a scan.
+fn Intake.drop_half_line(edit self, unused: [u8]) {
+  if not unused.is_empty() {
+    Log.line("dropped an unfinished line, as this input doesn't finish it: {unused.utf8_lossy()}")
+  }
+
+  @half_line.clear()
 }
 
 fn Intake.next_line(edit self, edit chunk: List<u8>) -> Bool {

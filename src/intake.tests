@@ -68,6 +68,16 @@ test "stops lose no line that was fed in whole, whatever was left unfinished bef
   }
 }
 
+test "a scan whose newline hasn't come is found once, wherever the line before it was left" {
+  abandoned = line("a", 1).trim().bytes
+  var before = Intake.new(abandoned[..each(1..abandoned.size)])
+  expect before.accept(:ok(copy line("b", 1).trim().bytes)) + before.stop() == [scan("b", 1)]
+  var after = Intake.new(before.half_line)
+  expect after.accept(:ok(concat(["\n", line("b", 2)]))) == [scan("b", 2)]
+  expect Log.lines.count(logged => logged.contains("dropped")) == 1
+  expect not Log.lines.any(logged => logged.contains("b1"))
+}
+
 test "two stops don't lose a line that has another scan inside it" {
   (start, inner) = (`{"previous":`, line("b", 1).trim())
   var intake = Intake.new()
