@@ -482,6 +482,20 @@ test "a line that's cut in two isn't lost behind another that was never finished
   })
 }
 
+test "half a line is saved when the writer closes the pipe during the stop" {
+  at_depot(() => {
+    process = start_worker("")
+    process.type_text(lines("a1")[..30])
+    wait(1s)
+    process.signal(:term)
+    wait(20ms)
+    process.close_input()
+    expect process.wait_for_exit(1s) == 0
+    expect run_command(run_arguments(), input: lines("a1")[30..]).exit_code == 0
+    expect Peers.calls == ["a1"]
+  })
+}
+
 test "half a line that was saved survives a power cut" {
   at_depot(() => {
     forward_across_restarts([lines("a1").bytes[..30]])
