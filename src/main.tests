@@ -418,13 +418,19 @@ test "input that's waiting at shutdown is saved, and half a line is reported" {
 }
 
 // Gives each piece of input to a worker of its own, which is stopped before the next piece comes.
-// That's what restarts do to a pipe that outlives them.
-fn forward_across_restarts(pieces: [List<u8>]) {
+// That's what restarts do to a pipe that outlives them. With `close_after`, the worker's input ends
+// that long after its signal.
+fn forward_across_restarts(pieces: [List<u8>], close_after: Duration? = none) {
   for piece in pieces {
     process = start_worker("")
     process.type_bytes(piece)
     wait(1s)
     process.signal(:term)
+    if close_after is some(delay) {
+      if delay > 0s { wait(delay) }
+      process.close_input()
+    }
+
     expect process.wait_for_exit(1s) == 0
   }
 }
@@ -437,7 +443,10 @@ test "a scan whose line is cut in two by a restart isn't lost" {
   })
 }
 
-test "wherever restarts cut the input, every scan is delivered once" (sizes: [u8; 5]) {
+test "wherever restarts cut the input, every scan is delivered once" (
+  sizes: [u8; 5],
+  close_after_ms: u8?,
+) {
   input = (line("ä ö", 1) + line("b", 1).replace("\n", "\r\n") + line("ä ö", 2)).into_bytes()
   var pieces = List<List<u8>>(), at = 0
   for size in sizes {
@@ -447,7 +456,7 @@ test "wherever restarts cut the input, every scan is delivered once" (sizes: [u8
   }
 
   at_depot(() => {
-    forward_across_restarts(pieces)
+    forward_across_restarts(pieces, close_after_ms.map(ms => 1ms * Int(ms)))
     expect run_command(run_arguments(), input: input[at..]).exit_code == 0
     expect Peers.calls.sorted() == ["b1", "ä ö1", "ä ö2"]
   })
