@@ -43,9 +43,10 @@ None.
   it's quiet for 100 ms, or for a second and then to the end of the line. The log gives the number
   of the last whole line that was read, and later ones are for their writer to feed in again,
   unless the next start reads the same pipe.
-- If a signal comes in the middle of a line, that half is logged and saved, after any that earlier
-  stops left. The next line to end is joined to as many of the latest as make a scan, and the others
-  are logged and dropped. A kill, or a last save that fails, may lose half a line.
+- If a signal comes in the middle of a line, that half is logged and saved after any that earlier
+  stops left, even if the input then ends. The next line to end is joined to as many of the latest
+  as make a scan, and the others are logged and dropped. A kill, or a last save that fails, may lose
+  half a line.
 - If two stops fall just before and after a field that is itself a scan, that scan is sent as well
   as its line's, since it could be the whole of another writer's line.
 - Once a save fails, as on a full disk, the worker neither reads nor sends, and tries again every

@@ -190,7 +190,8 @@ fn Worker.shut_down(edit self) {
 }
 
 // If input keeps coming, this stops exactly at the end of a line, so that the next reader of the
-// same pipe or file starts with a whole one.
+// same pipe or file starts with a whole one. Input that ends now may have been cut off by the same
+// stop, so its last line is kept as unfinished.
 fn Worker.read_last_input(edit self) {
   claim @intake.state is not :open
 
@@ -200,7 +201,7 @@ fn Worker.read_last_input(edit self) {
     is_late = elapsed >= last_reading_time
     if is_late and (not @intake.is_mid_line or elapsed >= last_reading_time * 2) { break }
     input = tasks.limit_waits(quiet_time, () => Stdin.read(if is_late { 1 } else { chunk_bytes }))
-    if input is :timed_out | :canceled { break }
+    if input is :timed_out | :canceled | :closed { break }
     @take_input(input)
   }
 
@@ -242,7 +243,9 @@ fn Worker.wait_for_news(self) -> Stdin.read {
     () => queue.wait_for_item(answers),
     () => tasks.sleep(pause),
   )
-  input
+
+  // An end of input that comes with the signal is left for `read_last_input`.
+  if input is :closed and is_stopping() { :canceled } else { input }
 }
 
 fn read_input(is_reading: Bool) -> Stdin.read {
