@@ -257,6 +257,18 @@ test "a bad line is reported, and the rest are forwarded" {
   })
 }
 
+test "a line with an impossible time is skipped, and parks nothing" {
+  at_depot(() => {
+    input = `{"parcel":"P1","event":"arrival","place":"dock 3","time":"2027-02-30T08:00:00Z"}`
+    result = run_command(run_arguments(), input: input + "\n")
+    expect result.exit_code == 3 and result.stdout == "" and result.stderr.contains("skipped")
+    expect run_command("status --state state")
+      == CommandResult { stdout: "scans kept: 0, parcels parked: 0\n" }
+    refusal = release("P1")
+    expect refusal.exit_code == 1 and refusal.stdout == "" and refusal.stderr.contains("parked")
+  })
+}
+
 test "input that breaks is reported by the exit code, and what came before it is forwarded" {
   at_depot(() => {
     Stdin.read.answer_next(:ok(copy lines("a1 a2").bytes))
@@ -502,6 +514,14 @@ test "half a line is saved when the writer closes the pipe during the stop" {
     expect process.wait_for_exit(1s) == 0
     expect run_command(run_arguments(), input: lines("a1")[30..]).exit_code == 0
     expect Peers.calls == ["a1"]
+  })
+}
+
+test "half a line that an earlier version saved is dropped if a bad line follows it" {
+  at_depot(() => {
+    write_file("state/unfinished-line", `{"parcel":"A","event":"sorting`)
+    result = run_command(run_arguments(), input: "not a scan\n")
+    expect result.exit_code == 3 and result.stdout == "" and result.stderr.contains("dropped")
   })
 }
 

@@ -1,4 +1,4 @@
-"""A stand-in for the tracking service, for test/run.py and for trying the worker by hand.
+"""A stand-in for the tracking service, for the scripts and for trying the worker by hand.
 
     python3 test/tracking_service.py PORT
 """
@@ -16,6 +16,7 @@ class Service(http.server.ThreadingHTTPServer):
         self.calls = []  # every scan that arrived, with repeats
         self.recorded = {}  # the accepted scans by id, in order
         self.closed_places = {"nowhere"}  # a scan from one of these is rejected
+        self.broken_places = set()  # a scan from one of these gets a 500
         self.answering = threading.Event()  # while this is clear, answers are held back
         self.answering.set()
 
@@ -34,6 +35,8 @@ class Handler(http.server.BaseHTTPRequestHandler):
             return self.send_error(404)
         scan = json.loads(self.rfile.read(int(self.headers["Content-Length"])))
         self.server.calls.append(scan)
+        if scan["place"] in self.server.broken_places:
+            return self.reply(500, {})
         if scan["place"] in self.server.closed_places:
             return self.reply(422, {"rejected": scan["id"], "reason": "unknown place"})
         self.server.recorded.setdefault(scan["id"], scan)
