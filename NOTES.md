@@ -31,7 +31,8 @@ None.
   that may go, the longest due goes first.
 - When a scan has its third or later outage in a row, and another was acknowledged since its
   previous outage, the log says `failing PARCEL: scan ID: REASON`, once for each scan in a run. Its
-  later outages don't make the log say that calls are failing.
+  later outages don't make the log say that calls are failing. A rejection breaks the row. A scan
+  that's released or fed in again isn't named again.
 - A sender whose calls keep failing rests for up to 250 ms between them. The rest after a failing
   scan's call only delays other failing scans.
 - A worker looks for releases every second, or after a minute if it had trouble with the requests.

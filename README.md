@@ -51,6 +51,14 @@ The worker sends `POST URL/scans`. The body is the scan with an `id` added, whic
 
 The wait before a retry doubles from 1 second up to 1 minute, less a random part of up to half.
 
+A scan is *failing* if its last call in this run ended in an outage. Calls for failing scans take at
+most half of the senders, rounded down, and other calls may use any. With one sender, all scans take
+turns at it, so failing ones can delay the rest. First calls that fail, as after a restart, aren't
+limited, and can still delay others.
+
+A failing scan is never parked, and `status` doesn't list it. If it keeps failing while other scans
+are acknowledged, the log names it once, as `failing PARCEL: scan ID: REASON`.
+
 ## What's proved, and what's tested
 **Proved, for every input**
 
@@ -65,17 +73,24 @@ Order and parking (src/dispatch.stet, src/backlog.stet):
   has just found, and only the `release` command makes a request, for a parcel that it was given.
   That no two parkings share a request's name, and that every parked parcel can be released, are
   only tested.
+- `release` makes no request unless it has found one for each parcel that it was given. It prints
+  nothing before a request, and only succeeds once it has made them all (src/operator.stet). Finding
+  the right request for each parcel is only tested.
 
-Taking turns (src/dispatch.stet, src/worker.stet):
+Taking turns (src/dispatch.stet, src/turn_queue.stet, src/worker.stet):
 - Every parcel that has scans and isn't parked is either in flight or has a turn to come. The
-  scheduler hands out a scan whenever a turn is due and there's room for another call, and it takes
-  the turn that has been due for longest.
+  scheduler hands out a scan whenever a turn is due and there's room for its call, and of those turns
+  it takes the one that has been due for longest.
+- With two or more senders, it never has more calls in flight for failing scans than half of the
+  senders. Any other scan only needs a free sender. A scan counts as failing exactly when its last
+  call in this run ended in an outage. That the senders' rests between failing scans delay no other
+  scan is only tested.
 - A parcel's first scan, the scan after an acknowledgment, a released parcel and, at a start, every
   parcel that isn't parked are due at once. A retry is due within a minute. Nothing that happens to
   one parcel puts off another's turn. That the worker tells the scheduler the right time, and wakes
   when a turn is due, is only tested.
-- Nothing is proved of how long a due turn waits for a sender. Parcels whose calls keep failing,
-  and which aren't parked, can delay the others (see NOTES.md).
+- Nothing is proved of how long a due turn waits for a sender. That each failing scan gets its turn
+  in the end is only tested.
 - Unless it's stopped, the worker goes on until its input is over and all that's left is parked.
 
 Sending (src/worker.stet, src/tracking.stet):
@@ -107,11 +122,12 @@ That they leave other people's files alone is only tested.
 have room. If one failed, the worker would panic, and the next start would resume from the journal.
 
 **Only tested,** besides what's named above: reading scans and making their identifiers, how the
-waits grow, the 10 s limit, signals, `status`, and printing the scans that can't be saved.
+waits grow, the 10 s limit, signals, `status`, the log, and printing the scans that can't be saved.
 - src/main.tests runs the whole program against a fake service, with simulated outages, kills, power
   cuts and failing disks.
 - src/journal.tests aims those machine faults at a compaction, and compacts under a reader at each
   of its file operations. It uses a small program in place of the worker, which only compacts after
   4 MiB.
 - test/run.py runs the built program with real signals, compactions, a save that fails, a pipe that
-  outlives a worker and a backlog of 40,000 scans.
+  outlives a worker, a release whose output is lost and a backlog of 40,000 scans.
+- slow/failing_parcels.py, which is run by hand, gives it 2,000 parcels that always get a 500.
