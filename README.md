@@ -74,8 +74,8 @@ Order and parking (src/dispatch.stet, src/backlog.stet):
   That no two parkings share a request's name, and that every parked parcel can be released, are
   only tested.
 - `release` makes no request unless it has found one for each parcel that it was given. It prints
-  nothing before a request, and only succeeds once it has made them all (src/operator.stet). Finding
-  the right request for each parcel is only tested.
+  nothing until after its last request, and only succeeds if it made them all (src/operator.stet).
+  Finding the right request for each parcel is only tested.
 
 Taking turns (src/dispatch.stet, src/turn_queue.stet, src/worker.stet):
 - Every parcel that has scans and isn't parked is either in flight or has a turn to come. The
