@@ -4,17 +4,22 @@
 None.
 
 ## Rules that must always hold
-1. A scan never goes out before the previous one for its parcel has been acknowledged.
-2. No scan is lost. One that the worker has taken in is kept until the service acknowledges it,
-   through a shutdown too, and even if it was in flight.
+1. A scan never goes out before its parcel's earlier scans, other than withdrawn ones, have been
+   acknowledged.
+2. No scan is lost. One that the worker has taken in is kept until the service acknowledges it or
+   the operator withdraws it, through a shutdown too, and even if it was in flight.
 3. A scan has the same identifier every time that it's sent.
 4. An outage never parks a parcel, however long it lasts and however many other calls succeed. Only
    repeated rejections do.
 5. A parked parcel never holds up any other.
-6. Nothing of a parked parcel goes out until the operator releases it.
+6. Nothing of a parked parcel goes out until the operator releases it, or withdraws its
+   rejected scan by `drop` or `correct`.
 7. With two or more senders, failing scans never take more than half of them, and each still gets
    its turn. A scan is *failing* if its last call in this run ended in an outage.
 8. Clean stops lose no scan whose whole line was fed in, with nothing between its parts.
+9. Only a parked parcel's rejected scan is ever withdrawn, and only as the operator asked. Each
+   withdrawal is in `history` once, for good, before anything more of that parcel goes out.
+10. A scan never goes out while it's withdrawn.
 
 ## Other rules that a user would notice
 - A parcel's scans go in the order that they came in, whatever their times.
@@ -23,7 +28,15 @@ None.
 - A scan's other fields aren't forwarded, and its time is sent in UTC.
 - A line that isn't a scan is logged and skipped, and parks nothing, so its parcel's later scans go
   out without it. Blank lines are ignored.
-- A scan that the service keeps rejecting stays parked. There's no way to drop or correct it.
+- A corrected scan goes to the front with no rejections, and with the identifier that it would have
+  had as input. `correct` requests nothing if any parcel's scan would stay the same.
+- Other copies of a withdrawn scan, held or fed in later, are ignored. One that's fed in is logged,
+  but isn't a skipped line. Only a correction that gives that very scan brings it back.
+- A request of any kind replaces one that's still waiting for that parcel. It applies once, and only
+  to the parking that it was made for, even across a kill.
+- `--at` and `--reason` choose among the parcels that are parked at that moment, by exactly the
+  rejected scan's place and its latest reason. They're printed in the order of `status`.
+- The worker logs `dropped PARCEL: scan ID` or `corrected PARCEL: scan ID is now ID`.
 - Rejections of a scan add up across outages and restarts. A release starts the count again.
 - A rejection needn't have a `reason`, but if that's there and isn't text, the answer is an outage.
 - Retry waits aren't saved, so each start tries every parcel that isn't parked at once.
@@ -35,9 +48,10 @@ None.
   that's released or fed in again isn't named again.
 - A sender whose calls keep failing rests for up to 250 ms between them. The rest after a failing
   scan's call only delays other failing scans.
-- A worker looks for releases every second, or after a minute if it had trouble with the requests.
-  `release` releases nothing unless every parcel that it names is parked, and then requests them
-  all, whether or not its output can be written. It exits with 0 if it requested them all.
+- A worker looks for requests every second, or after a minute if it had trouble with them.
+  `release`, `drop` and `correct` request nothing unless every parcel that they name is parked, and
+  then request them all, whether or not their output can be written. They exit with 0 if they
+  requested them all.
 - Other files in the state folder are left alone, in releases/ too unless they're named like a
   request.
 - At a signal, calls in flight are dropped, and are repeated at the next start. Input is read until
