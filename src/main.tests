@@ -700,7 +700,7 @@ test "a running worker releases just the parcel that the operator names" {
     _ = start_worker("b1 a1 a2")
     wait(10s)
     report = status().lines()
-    expect report.size == 5 and report[0] == "scans kept: 3, parcels parked: 2"
+    expect report.size == 7 and report[0] == "scans kept: 3, parcels parked: 2"
     expect report[1].starts_with("parked a since 2027-03-01T09:00")
       and report[1].ends_with("holding 2")
     expect report[2] == "  scan {samples.scan("a", 1).id} was rejected: \"unknown parcel\""
@@ -787,7 +787,19 @@ test "status gives the reason of the rejection that parked the parcel" {
     expect becomes_true(2s, () => calls_with("a1") == 2)
     Peers.reason = "wrong depot"
     wait(10s)
-    expect status().ends_with("was rejected: \"wrong depot\"\n")
+    expect status().lines()[2].ends_with("was rejected: \"wrong depot\"")
+  })
+}
+
+test "status shows the rejected scan, with its place quoted like a name and its time as it's sent" {
+  (parcel, place) = each(("a", "a1"), ("a b", `"a b1"`))
+  (given, sent) =
+    each(("08:00:00Z", "08:00:00Z"), ("09:00:00.123456789+01:00", "08:00:00.123456789Z"))
+  at_depot(() => {
+    Peers.refused.add("{parcel}1")
+    input = line(parcel, 1).replace("08:00:00Z", given) + line(parcel, 2)
+    expect run_command(run_arguments(), input).exit_code == 3
+    expect status().lines()[3..] == ["  sorting at {place}, 2027-03-01T{sent}"]
   })
 }
 

@@ -30,10 +30,12 @@ pub fn print_status(folder: Path) {
   Console.line("scans kept: {saved.scan_count()}, parcels parked: {parked.size}")
   for parcel in parked {
     lane = saved.lanes[parcel]
+    scan = lane.scans[0]
     rejection = lane.rejections.last() else panic("a parked parcel has been rejected")
     note: LogLine = if releases.is_requested(lane, requests) { " (release requested)" } else { "" }
     Console.line("parked {parcel} since {rejection.at}, holding {lane.scans.size}{note}")
-    Console.line("  scan {lane.scans[0].id} was rejected: {rejection.reason}")
+    Console.line("  scan {scan.id} was rejected: {rejection.reason}")
+    Console.line("  {scan.event.name} at {scan.place}, {scan.time}")
   }
 }
 
