@@ -145,6 +145,8 @@ pub fn Backlog.scan_count(self) -> Int {
   count
 }
 
+pub fn Backlog.parked_count(self) -> Int { @lanes.count((_, lane) => lane.is_parked()) }
+
 // Passes on a series of changes that builds this backlog from an empty one. The result lists them.
 pub fn Backlog.rebuild(self, emit: fn(Change)) -> ignorable ProofOnly<List<Change>> {
   claim every parcel: Text { replayed(Held {}, result, parcel) == @held(parcel) }

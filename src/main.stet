@@ -1,12 +1,15 @@
 // forwarder run --state FOLDER --url URL [--senders N]
-// forwarder status --state FOLDER
-// forwarder release --state FOLDER PARCEL...
+// forwarder status --state FOLDER [FILTER]
+// forwarder release --state FOLDER (PARCEL... | FILTER | --all)
+//
+// A FILTER is --at PLACE, --reason TEXT or both.
 //
 // Forwards the parcel scans on standard input to a tracking service.
 import cli
 import io
 import settings
 import sockets
+import ./choice { Choice, Filter }
 import ./half_line
 import ./journal
 import ./operator
@@ -35,19 +38,22 @@ data Options {
 }
 
 type Command =
-  | run(Run)                   // forward the scans on standard input, one JSON object to a line
-  | status                     // count the unacknowledged scans, and list the parked parcels
-  | release(parcels: Parcels)  // let parked parcels be sent again, by name or rejected scan's id
+  | run(Run)        // forward the scans on standard input, one JSON object to a line
+  | status(Filter)  // count the unacknowledged scans, and list the parked parcels
+  // let parked parcels be sent again, by name or rejected scan's id
+  | release(parcels: List<Text>, Filter, Release)
 
 data Run {
   url: cli.Setting,      // the tracking service's address
   senders: Senders = 8,  // how many calls may be in flight at once
 }
 
+data Release {
+  all: Bool,  // choose every parked parcel
+}
+
 Options is cli.Cli { state as "--state FOLDER", command as "COMMAND" }
 Run is cli.Cli { url as "--url URL" }
-
-type Parcels = List<Text> where it.size > 0
 
 // Each sender needs a connection, and many systems allow a process only 1,024 open files.
 type Senders = Int where 1 <= it <= 1000
@@ -86,13 +92,27 @@ fn exit_code(summary: worker.Summary, was_stopped: Bool) -> u8 {
 
 fn refuse(message: LogLine) -> u8 { cli.report(cli.invalid("forwarder", message)) }
 
+// Returns none unless the command line chooses parcels in exactly one way.
+fn choice_of(parcels: [Text], filter: Filter, all: Bool = false) -> Choice? {
+  is_named = not parcels.is_empty()
+  is_filtered = filter != Filter {}
+  if Int(is_named) + Int(is_filtered) + Int(all) != 1 { return none }
+  if is_named { :named(parcels) } else { :matching(filter) }
+}
+
 fn perform(folder: Path, command: Command) -> u8 {
-  claim before operator.release(_, parcels) { command is :release(named) and parcels == named }
+  claim before operator.release(_, choice) {
+    command is :release(named, filter, options) and choice_of(named, filter, options.all) == choice
+  }
 
   match command {
     :run(options) => return run(folder, options)
-    :status => operator.print_status(folder)
-    :release(parcels) => operator.release(folder, parcels)
+    :status(filter) => operator.print_status(folder, filter)
+    :release(parcels, filter, options) => {
+      choice = choice_of(parcels, filter, options.all)
+        else return refuse("give either parcels, or --at and/or --reason, or --all")
+      operator.release(folder, choice)
+    }
   }
 
   0

@@ -2,6 +2,7 @@
 import error
 import io
 import ./backlog { Backlog }
+import ./choice { Choice, Filter }
 import ./journal
 import ./releases
 
@@ -9,6 +10,12 @@ pub type NotParked { parcel: Text }
 
 pub NotParked is Shown {
   fn text(self) -> LogLine { "parcel {@parcel} isn't parked, so nothing was released" }
+}
+
+pub type NoneChosen {}
+
+pub NoneChosen is Shown {
+  fn text(self) -> LogLine { "no parked parcel was chosen, so nothing was requested" }
 }
 
 pub type NoJournal { folder: Text }
@@ -23,12 +30,11 @@ fn load(folder: Path) -> Backlog {
   }
 }
 
-pub fn print_status(folder: Path) {
+pub fn print_status(folder: Path, filter: Filter) {
   saved = load(folder)
   requests = releases.waiting(folder)
-  parked = saved.lanes.keys().filter(parcel => saved.is_parked(parcel)).sorted()
-  Console.line("scans kept: {saved.scan_count()}, parcels parked: {parked.size}")
-  for parcel in parked {
+  Console.line("scans kept: {saved.scan_count()}, parcels parked: {saved.parked_count()}")
+  for parcel in filter.parcels(saved) {
     lane = saved.lanes[parcel]
     scan = lane.scans[0]
     rejection = lane.rejections.last() else panic("a parked parcel has been rejected")
@@ -39,10 +45,10 @@ pub fn print_status(folder: Path) {
   }
 }
 
-pub fn release(folder: Path, parcels: [Text]) {
-  // Each request is for a parcel that the operator named, as it's parked now.
+pub fn release(folder: Path, choice: Choice) {
+  // Each request is for a parcel that the operator chose, as it's parked now.
   claim before releases.request(_, name) {
-    last load returned saved and any parcel in parcels {
+    last load returned saved and any parcel in choice.parcels(saved) {
       any key, lane in saved.lanes {
         (key == parcel or lane.scans[0].id == parcel) and releases.request_name(lane) == name
       }
@@ -51,11 +57,12 @@ pub fn release(folder: Path, parcels: [Text]) {
 
   // It's all or none: nothing is requested unless each has a request, and none is left out.
   claim before releases.request(_, _) {
-    last load returned saved and every parcel in parcels { request_for(saved, parcel) is not none }
+    last load returned saved
+      and every parcel in choice.parcels(saved) { request_for(saved, parcel) is not none }
   }
 
   claim if succeeds {
-    last load returned saved and every parcel in parcels {
+    last load returned saved and every parcel in choice.parcels(saved) {
       request_for(saved, parcel) is some(name) and releases.request(_, name) returned _
     }
   }
@@ -67,6 +74,8 @@ pub fn release(folder: Path, parcels: [Text]) {
   claim before releases.request(_, _) { confirm never called }
 
   saved = load(folder)
+  parcels = choice.parcels(saved)
+  if parcels.is_empty() { fail NoneChosen {} }
   names = parcels.map(parcel => request_for(saved, parcel) else fail NotParked { parcel })
   for at, name in names {
     releases.request(folder, name) catch e {

@@ -383,7 +383,7 @@ fn Worker.summary(self) -> Summary {
   Summary {
     delivered: @delivered,
     kept: @dispatcher.backlog.scan_count(),
-    parked_parcels: @dispatcher.backlog.lanes.count((_, lane) => lane.is_parked()),
+    parked_parcels: @dispatcher.backlog.parked_count(),
     skipped_lines: @intake.skipped_lines,
     input: @intake.state,
   }
