@@ -1,7 +1,9 @@
-// The scans that haven't been acknowledged yet, in order for each parcel. This is all that's saved,
-// and it only changes by `apply`, both as the worker runs and as it reads its journal back.
+// The scans that haven't been acknowledged yet, in order for each parcel, and those that were
+// withdrawn. This is all that's saved, and it only changes by `apply`, both as the worker runs and
+// as it reads its journal back.
 import bytes { Bytes }
 import ./scans { Scan }
+import ./withdrawals { History, Withdrawal, stays_withdrawn }
 
 // A parcel is parked once the service has rejected its first scan this many times.
 pub const max_rejections = 3
@@ -13,6 +15,8 @@ pub type Change =
   | acknowledged(parcel: Text, scan_id: Text)
   | rejected(parcel: Text, Rejection)
   | released(parcel: Text)
+  | withdrawn(Withdrawal)
+  | remembered(Withdrawal)  // an earlier withdrawal, which a compaction puts before the scans
 
 pub Change is Bytes
 
@@ -20,6 +24,7 @@ pub fn Change.parcel(self) -> Str {
   match self {
     :added(scan) => scan.parcel
     :acknowledged(parcel, _) | :rejected(parcel, _) | :released(parcel) => parcel
+    :withdrawn(withdrawal) | :remembered(withdrawal) => withdrawal.scan.parcel
   }
 }
 
@@ -28,9 +33,17 @@ pub data Lane { scans: Deque<Scan> = Deque(), rejections: List<Rejection> = [] }
 
 pub fn Lane.is_parked(self) -> Bool { @rejections.size >= max_rejections }
 
-pub type Backlog { pub readonly lanes: Map<Text, Lane> = Map() }
+pub type Backlog {
+  pub readonly lanes: Map<Text, Lane> = Map(),
+  pub readonly history: History = History.new(),
+}
   claim every parcel, lane in @lanes {
     lane.scans.size > 0 and every scan in lane.scans.items() { scan.parcel == parcel }
+  }
+
+  // A scan isn't held while it's withdrawn, and so can't go out.
+  claim every _, lane in @lanes {
+    every scan in lane.scans.items() { not @history.is_withdrawn(scan) }
   }
 
 pub fn Backlog.new() -> Backlog { Backlog {} }
@@ -44,21 +57,48 @@ pub spec fn Backlog.rejection_count(self, parcel: Str) -> Int {
 }
 
 // All that's held for one parcel. The claims about saving compare backlogs by this.
-pub spec data Held { scans: List<Scan> = [], rejections: List<Rejection> = [] }
+pub spec data Held {
+  scans: List<Scan> = [],
+  rejections: List<Rejection> = [],
+  withdrawals: List<Withdrawal> = [],
+}
 
 pub spec fn Backlog.held(self, parcel: Str) -> Held {
-  lane = @lanes.get(parcel) else return Held {}
-  Held { scans: lane.scans.items(), rejections: lane.rejections }
+  history = Held { withdrawals: @history.of_parcel(parcel) }
+  lane = @lanes.get(parcel) else return history
+  Held { ..history, scans: lane.scans.items(), rejections: lane.rejections }
+}
+
+// A withdrawal takes out every copy of its scan, and puts any corrected one at the front.
+pub spec fn left_after(withdrawal: Withdrawal, scans: [Scan]) -> [Scan] {
+  others = scans.filter(scan => scan != withdrawal.scan)
+  if withdrawal.corrected is some(corrected) { [corrected] + others } else { others }
 }
 
 // What one of the parcel's own changes leaves, or none if the change doesn't fit.
 pub spec fn Held.after(self, change: Change) -> Held? {
-  if change is not :added(_) and @scans.size == 0 { return none }
+  if not @fits(change) { return none }
   match change {
     :added(scan) => Held { ..self, scans: @scans + [scan] }
-    :acknowledged(_, id) => if @scans[0].id == id { Held { scans: @scans[1..] } } else { none }
+    :acknowledged(_, _) => Held { ..self, scans: @scans[1..], rejections: [] }
     :rejected(_, rejection) => Held { ..self, rejections: @rejections + [rejection] }
-    :released(_) => Held { scans: @scans }
+    :released(_) => Held { ..self, rejections: [] }
+    :withdrawn(withdrawal) => Held {
+      scans: left_after(withdrawal, @scans),
+      withdrawals: @withdrawals + [withdrawal],
+    }
+    :remembered(withdrawal) => Held { ..self, withdrawals: @withdrawals + [withdrawal] }
+  }
+}
+
+pub spec fn Held.fits(self, change: Change) -> Bool {
+  match change {
+    :added(scan) => not stays_withdrawn(@withdrawals, scan)
+    :acknowledged(_, id) => @scans.size > 0 and @scans[0].id == id
+    :rejected(_, _) | :released(_) => @scans.size > 0
+    :withdrawn(withdrawal) =>
+      @rejections.size >= max_rejections and @scans.first() == withdrawal.scan
+    :remembered(_) => @scans.size == 0
   }
 }
 
@@ -77,35 +117,47 @@ pub proof fn replays_in_parts(start: Held, first: [Change], rest: [Change], parc
   }
 }
 
-// Whether all the changes fit, and give each parcel the scans and rejections of `after`, in order.
+// Whether all the changes fit, and give each parcel all that it has in `after`, in order.
 pub spec fn leads_to(before: Backlog, changes: [Change], after: Backlog) -> Bool {
   every parcel: Text {
     replayed(before.held(parcel), changes, parcel) == after.held(parcel)
   }
 }
 
-// Returns false, and changes nothing, if the change is about a scan that isn't first in line.
+// Returns false, and changes nothing, if the change doesn't fit, as when it's about a scan that
+// isn't first in line.
 pub fn Backlog.apply(edit self, change: Change) -> Bool {
   spec name = change.parcel()
   spec before = (old self).scans_of(name)
 
   claim result == match change {
-    :added(_) => true
+    :added(scan) => not (old @history).is_withdrawn(scan)
     :acknowledged(_, id) => before.size > 0 and before[0].id == id
     :rejected(_, _) | :released(_) => before.size > 0
+    :withdrawn(withdrawal) => (old self).is_parked(name) and before[0] == withdrawal.scan
+    :remembered(_) => before.size == 0
   }
 
-  // A scan joins at the back, and only leaves from the front, when it's acknowledged.
+  // A scan joins at the back, and only leaves from the front, when it's acknowledged, or else by
+  // a withdrawal of that very scan.
   claim @scans_of(name) == match change {
-    :added(scan) => before + [scan]
+    :added(scan) if result => before + [scan]
+    :withdrawn(withdrawal) if result => left_after(withdrawal, before)
     :acknowledged(_, _) if result => before[1..]
     else => before
   }
 
   claim @rejection_count(name) == match change {
     :rejected(_, _) if result => (old self).rejection_count(name) + 1
-    :acknowledged(_, _) | :released(_) if result => 0
+    :acknowledged(_, _) | :released(_) | :withdrawn(_) if result => 0
     else => (old self).rejection_count(name)
+  }
+
+  // A withdrawal joins the history as it's carried out, and nothing ever leaves it.
+  claim @history.entries == match change {
+    :withdrawn(withdrawal) | :remembered(withdrawal) if result =>
+      old @history.entries + [withdrawal]
+    else => old @history.entries
   }
 
   claim (old self).held(name).after(change) == if result { some(@held(name)) } else { none }
@@ -114,7 +166,10 @@ pub fn Backlog.apply(edit self, change: Change) -> Bool {
   }
 
   match change {
-    :added(scan) => @lanes.get_or_insert(scan.parcel, Lane {}).scans.push_back(scan)
+    :added(scan) => {
+      if @history.is_withdrawn(scan) { return false }
+      @lanes.get_or_insert(scan.parcel, Lane {}).scans.push_back(scan)
+    }
     :acknowledged(parcel, id) => {
       edit lane = @lanes.get(parcel) else return false
       if lane.scans[0].id != id { return false }
@@ -129,6 +184,19 @@ pub fn Backlog.apply(edit self, change: Change) -> Bool {
     :released(parcel) => {
       edit lane = @lanes.get(parcel) else return false
       lane.rejections.clear()
+    }
+    :withdrawn(withdrawal) => {
+      edit lane = @lanes.get(withdrawal.scan.parcel) else return false
+      if not lane.is_parked() or lane.scans[0] != withdrawal.scan { return false }
+      lane.scans.retain(scan => scan != withdrawal.scan)
+      if withdrawal.corrected is some(corrected) { lane.scans.push_front(corrected) }
+      lane.rejections.clear()
+      if lane.scans.is_empty() { @lanes.swap_remove(withdrawal.scan.parcel) }
+      @history.add(withdrawal)
+    }
+    :remembered(withdrawal) => {
+      if @lanes.has(withdrawal.scan.parcel) { return false }
+      @history.add(withdrawal)
     }
   }
 
@@ -152,6 +220,8 @@ pub fn Backlog.rebuild(self, emit: fn(Change)) -> ignorable ProofOnly<List<Chang
   claim every parcel: Text { replayed(Held {}, result, parcel) == @held(parcel) }
 
   var passed: ProofOnly<List<Change>> = proof_only([])
+  for withdrawal in @history.entries { pass_on(:remembered(withdrawal), emit, edit passed) }
+
   for parcel, lane in @lanes {
     invariant every other: Text {
       replayed(Held {}, passed, other) == if _rest.has(other) { Held {} } else { @held(other) }

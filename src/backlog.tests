@@ -32,23 +32,63 @@ test "the third rejection parks a parcel, until it's released" {
   expect backlog.apply(:released("a")) and not backlog.is_parked("a")
 }
 
-type Step = add | acknowledge | reject | release
+fn Backlog.park(edit self, parcel: Str) {
+  for _ in 0..3 { expect @apply(:rejected(parcel, refusal)) }
+}
+
+fn withdrawal_of(rejected: Scan, corrected: Scan? = none) -> Withdrawal {
+  Withdrawal { scan: rejected, reason: refusal.reason, at: Moment.epoch(), corrected }
+}
+
+fn Backlog.places(self, parcel: Str) -> Text {
+  (@lanes.get(parcel) else return "").scans.map(held => copy held.place).join(" ")
+}
+
+test "only a parked parcel's rejected scan can be withdrawn, and its copies go with it" {
+  var backlog = backlog_of([1, 2, 1, 3, 2].map(number => Change.added(scan("a", number))))
+  expect not backlog.apply(:withdrawn(withdrawal_of(scan("a", 1))))
+  backlog.park("a")
+  expect not backlog.apply(:withdrawn(withdrawal_of(scan("a", 2))))
+  expect backlog.history.entries.is_empty()
+
+  expect backlog.apply(:withdrawn(withdrawal_of(scan("a", 1))))
+  expect not backlog.apply(:added(scan("a", 1)))
+  expect backlog.places("a") == "a2 a3 a2" and backlog.lanes["a"].rejections.is_empty()
+}
+
+test "a corrected scan goes to the front, even if it was withdrawn before" {
+  var backlog = backlog_of([:added(scan("a", 1)), :added(scan("a", 2))])
+  for (from, to) in [(1, 9), (9, 1)] {
+    backlog.park("a")
+    expect backlog.apply(:withdrawn(withdrawal_of(scan("a", from), scan("a", to))))
+    expect backlog.places("a") == "a{to} a2" and not backlog.is_parked("a")
+  }
+
+  expect backlog.apply(:added(scan("a", 1))) and not backlog.apply(:added(scan("a", 9)))
+}
+
+type Step = add | acknowledge | reject | park | release | drop | correct
 
 test "a backlog can be rebuilt exactly" (steps: List<(Parcel, Step)>) {
   var backlog = Backlog.new()
   for number, (parcel, step) in steps {
     name = parcel.name
-    change: Change = match step {
-      :add => :added(scan(name, number))
-      :acknowledge => :acknowledged(name, (backlog.lanes.get(name) else continue).scans[0].id)
-      :reject => :rejected(name, Rejection { ..refusal, reason: "{number}" })
-      :release => :released(name)
+    first = backlog.lanes.get(name)?.scans.first() else scan(name, 0)
+    rejected = Change.rejected(name, Rejection { ..refusal, reason: "{number}" })
+    changes: List<Change> = match step {
+      :add => [:added(scan(name, number % 5))]
+      :acknowledge => [:acknowledged(name, first.id)]
+      :reject => [rejected]
+      :park => [rejected, rejected, rejected]
+      :release => [:released(name)]
+      :drop => [:withdrawn(withdrawal_of(first))]
+      :correct => [:withdrawn(withdrawal_of(first, scan(name, number % 5)))]
     }
 
-    _ = backlog.apply(change)
+    for change in changes { _ = backlog.apply(change) }
   }
 
   var changes = List<Change>()
   backlog.rebuild(change => changes.push(change))
-  expect backlog_of(changes).lanes == backlog.lanes
+  expect backlog_of(changes) == backlog
 }

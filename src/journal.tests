@@ -4,6 +4,7 @@ import system { FakeDisk }
 import server/scenarios { count_files_containing, main_host, power_loss, run_command }
 import ./backlog { Rejection }
 import ./samples { scan }
+import ./withdrawals { Withdrawal }
 
 const refusal = Rejection { reason: "unknown parcel", at: Moment.epoch() }
 
@@ -60,12 +61,19 @@ test "so is a record that can't be decoded" with Fs, Disk, FileInfo, FileControl
 
 // ## Faults during a compaction
 
-// Each round acknowledges the scan that the last one added for "c", so a compaction erases it.
+// Each round acknowledges the scan that the last one added for "c", so a compaction erases it. It
+// also drops a scan of "d", which a compaction has to remember.
 fn round(number: Int) -> List<Change> {
+  dropped = Withdrawal { scan: scan("d", number), reason: "", at: Moment.epoch(), corrected: none }
   var changes: List<Change> = [
     :added(scan("a", number)),
     :rejected("a", Rejection { ..refusal, reason: "{number}" }),
     :added(scan("c", number)),
+    :added(dropped.scan),
+    :rejected("d", refusal),
+    :rejected("d", refusal),
+    :rejected("d", refusal),
+    :withdrawn(dropped),
   ]
   if number > 1 { changes.push(:acknowledged("c", scan("c", number - 1).id)) }
   changes
@@ -103,12 +111,12 @@ test "whatever fails during a compaction, what was saved is kept" with scenarios
 
     // The round that was cut short is there in full or not at all.
     power_loss()
-    kept = on_disk().lanes
-    expect kept == after_rounds(confirmed).lanes or kept == after_rounds(confirmed + 1).lanes
+    kept = on_disk()
+    expect kept == after_rounds(confirmed) or kept == after_rounds(confirmed + 1)
 
     expect run_command("6").exit_code == 0
     power_loss()
-    expect on_disk().lanes == after_rounds(6).lanes
+    expect on_disk() == after_rounds(6)
   })
 }
 
