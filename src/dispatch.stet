@@ -1,9 +1,10 @@
 // Decides which scan goes out next, and what follows from the service's answer. It uses no ports:
 // the worker tells it the time, makes the calls and saves the changes.
 import backoff
-import ./backlog { Backlog, Change, Rejection, leads_to, max_rejections }
+import ./backlog { Backlog, Change, Rejection, leads_to, left_after, max_rejections }
 import ./scans { Scan }
 import ./turn_queue { Turn, TurnQueue }
+import ./withdrawals { Withdrawal }
 
 const first_wait = 1s
 const longest_wait = 1m
@@ -39,8 +40,9 @@ pub type Dispatcher {
   // The backlog never changes without a note of it, so saving `unsaved` is enough.
   claim leads_to(@saved, @unsaved, @backlog)
 
-  // A parked parcel stays parked, with all its scans, whatever happens but a release.
-  claim every method except [release] {
+  // A parked parcel stays parked, with all its scans, whatever happens but a release or a
+  // withdrawal.
+  claim every method except [release, withdraw] {
     every parcel: Text {
       if (old @backlog).rejection_count(parcel) >= max_rejections {
         @backlog.rejection_count(parcel) >= max_rejections
@@ -48,6 +50,9 @@ pub type Dispatcher {
       }
     }
   }
+
+  // Nothing else withdraws a scan or brings one back.
+  claim every method except [withdraw] { @backlog.history.entries == old @backlog.history.entries }
 
 spec fn is_sendable(pending: Backlog, parcel: Str) -> Bool {
   pending.scans_of(parcel).size > 0 and pending.rejection_count(parcel) < max_rejections
@@ -93,6 +98,7 @@ pub fn Dispatcher.new(take saved: Backlog, senders: Size, now: MonotonicTime) ->
 }
 
 pub fn Dispatcher.add(edit self, scan: Scan, now: MonotonicTime) {
+  require not @backlog.history.is_withdrawn(scan)
   claim @backlog.scans_of(scan.parcel) == (old @backlog).scans_of(scan.parcel) + [scan]
   claim @backlog.rejection_count(scan.parcel) == (old @backlog).rejection_count(scan.parcel)
   claim changes_only(scan.parcel, old @backlog, @backlog)
@@ -125,6 +131,8 @@ pub fn Dispatcher.start_next(edit self, now: MonotonicTime) -> Call? {
       and not (old @in_flight).has(scan.parcel)
       and @backlog.rejection_count(scan.parcel) < max_rejections
   }
+
+  claim if result is some(call) { not @backlog.history.is_withdrawn(call.scan) }
 
   // Nothing holds up a parcel but its own wait, and the calls that are in flight.
   claim (result is not none)
@@ -243,6 +251,26 @@ pub fn Dispatcher.release(edit self, parcel: Str, now: MonotonicTime) {
   @turns.push(Turn { parcel, due: now, failures: 0 })
 }
 
+// Takes a parked parcel's rejected scan out, and lets the parcel go on from any corrected one.
+pub fn Dispatcher.withdraw(edit self, withdrawal: Withdrawal, now: MonotonicTime) {
+  require @backlog.is_parked(withdrawal.scan.parcel)
+  require @backlog.lanes[withdrawal.scan.parcel].scans[0] == withdrawal.scan
+  spec parcel = withdrawal.scan.parcel
+  claim @backlog.scans_of(parcel) == left_after(withdrawal, (old @backlog).scans_of(parcel))
+  claim @backlog.rejection_count(parcel) == 0
+  claim @backlog.history.entries == old @backlog.history.entries + [withdrawal]
+  claim changes_only(parcel, old @backlog, @backlog)
+  claim @in_flight == old @in_flight
+  claim @unsaved == old @unsaved + [:withdrawn(withdrawal)]
+  claim if @backlog.scans_of(parcel).size > 0 { is_due(@turns, parcel, now) }
+  claim keeps_other_turns(parcel, old @turns, @turns) and not waits_as_failing(@turns, parcel)
+
+  record(edit @backlog, edit @unsaved, :withdrawn(withdrawal))
+  if @backlog.lanes.has(withdrawal.scan.parcel) {
+    @turns.push(Turn { parcel: withdrawal.scan.parcel, due: now, failures: 0 })
+  }
+}
+
 // When `start_next` will have a scan, or none if no scan that's waiting may have a sender.
 pub fn Dispatcher.next_due(self) -> MonotonicTime? {
   claim every turn in @turns.items() {
@@ -282,7 +310,7 @@ spec fn changes_only(parcel: Str, before: Backlog, after: Backlog) -> Bool {
 }
 
 fn record(edit pending: Backlog, edit unsaved: List<Change>, take change: Change) {
-  if not pending.apply(change) { panic("the dispatcher's changes are about first scans") }
+  if not pending.apply(change) { panic("the dispatcher's changes fit its backlog") }
   unsaved.push(change)
 }
 

@@ -79,7 +79,7 @@ test "failing scans take turns at half of the senders, and leave the rest for ot
 
 // ## A model, written from the spec
 
-type Step = add | acknowledge | reject | time_out | release | restart
+type Step = add | acknowledge | reject | time_out | release | drop | correct | restart
 
 type Senders = Int where 1 <= it <= 4
 
@@ -89,10 +89,25 @@ type Model {
   in_flight: Set<Text> = Set(),
   rejections: Map<Text, Int> = Map(),
   failing: Set<Text> = Set(),
+  withdrawn: Set<Text> = Set(),           // by identifier
   waiting_since: Map<Text, Int> = Map(),  // the step at which each parcel got its turn
 }
 
 fn Model.is_parked(self, parcel: Str) -> Bool { @rejections.get(parcel) == 3 }
+
+fn Model.withdraw(edit self, parcel: Str, corrected: Scan?) -> Withdrawal {
+  rejected =
+    copy (@unacknowledged.first_where(left => left.parcel == parcel) else panic("it's parked"))
+  @withdrawn.add(rejected.id)
+  @unacknowledged.retain(left => left.id != rejected.id)
+  @rejections.swap_remove(parcel)
+  if corrected is some(replacement) {
+    @withdrawn.swap_remove(replacement.id)
+    @unacknowledged.insert(0, replacement)
+  }
+
+  Withdrawal { scan: rejected, reason: "unknown parcel", at: Moment.epoch(), corrected }
+}
 
 fn Model.give_turns(edit self, step_number: Int) {
   for left in @unacknowledged {
@@ -119,14 +134,31 @@ test "it sends all that the spec allows and nothing else" (
   senders: Senders,
   steps: List<(Parcel, Step)>,
 ) {
+  check_against_model(senders, steps, number => number)
+}
+
+// Each step that's drawn comes after enough rejections to park its parcel, and scans are repeated.
+test "it does so too when parcels are often parked" (
+  senders: Senders,
+  steps: List<(Parcel, Step)>,
+) {
+  parking: List<Step> = [:add, :reject, :reject, :reject]
+  all_steps =
+    steps.flat_map(((which, step)) => (parking + [step]).map(each_step => (which, each_step)))
+  check_against_model(senders, all_steps, number => number % 3)
+}
+
+// `scan_number` says which of its parcel's scans the step with that number adds, or corrects to.
+fn check_against_model(senders: Senders, steps: [(Parcel, Step)], scan_number: fn(Int) -> Int) {
   var dispatcher = dispatcher_with(senders, []), model = Model { senders }
   var saved = Backlog.new(), now = start
   for number, (which, step) in steps {
     parcel = which.name
+    given = scan(parcel, scan_number(number))
     match step {
       :add => {
-        dispatcher.add(scan(parcel, number), now)
-        model.unacknowledged.push(scan(parcel, number))
+        if not dispatcher.backlog.history.is_withdrawn(given) { dispatcher.add(given, now) }
+        if not model.withdrawn.has(given.id) { model.unacknowledged.push(given) }
       }
       :acknowledge => if model.in_flight.swap_remove(parcel) {
         dispatcher.finish(parcel, :acknowledged, now, number)
@@ -148,6 +180,10 @@ test "it sends all that the spec allows and nothing else" (
         dispatcher.release(parcel, now)
         model.rejections.swap_remove(parcel)
       }
+      :drop => if model.is_parked(parcel) { dispatcher.withdraw(model.withdraw(parcel, none), now) }
+      :correct => if model.is_parked(parcel) {
+        dispatcher.withdraw(model.withdraw(parcel, given), now)
+      }
       :restart => {
         dispatcher = Dispatcher.new(saved, senders, now)
         model.in_flight.clear()
@@ -158,7 +194,7 @@ test "it sends all that the spec allows and nothing else" (
 
     for change in dispatcher.unsaved { expect saved.apply(change) }
     dispatcher.mark_saved()
-    expect saved.lanes == dispatcher.backlog.lanes
+    expect saved == dispatcher.backlog
     expect saved.scan_count() == model.unacknowledged.size
 
     now += 2m  // Every wait is over before then.

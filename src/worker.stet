@@ -58,7 +58,7 @@ type Worker {
 }
   claim identical(@journal.saved, @dispatcher.saved)
 
-// Whether the journal leads to the same scans and rejections as are in memory, in the same order.
+// Whether the journal leads to the same scans, rejections and withdrawals as are in memory.
 spec fn Worker.is_all_saved(self) -> Bool {
   every parcel: Text {
     @journal.saved.held(parcel) == @dispatcher.backlog.held(parcel)
@@ -72,7 +72,7 @@ pub fn run(folder: Path, service: tracking.Service, senders: Size) -> Summary {
   claim if succeeds { Worker.shut_down returned _ }
   claim never uses Dispatcher.mark_saved except [Worker.save]
 
-  // No scan that was read is dropped on its way to the dispatcher.
+  // No scan that was read is lost on its way to the dispatcher.
   claim never uses Intake.accept except [Worker.take_input]
   claim never uses Intake.stop except [Worker.stop_input]
 
@@ -270,11 +270,18 @@ fn Worker.add(edit self, arrived: [Scan]) {
   claim has_added(arrived, old @dispatcher, @dispatcher)
 
   now = Clock.monotonic()
-  for scan in arrived { @dispatcher.add(scan, now) }
+  for scan in arrived {
+    if @dispatcher.backlog.history.is_withdrawn(scan) {
+      Log.line("ignored {scan.parcel}: scan {scan.id} was withdrawn")
+    } else {
+      @dispatcher.add(scan, now)
+    }
+  }
 }
 
 spec fn has_added(arrived: [Scan], before: Dispatcher, after: Dispatcher) -> Bool {
-  after.unsaved == before.unsaved + arrived.map(scan => Change.added(scan))
+  wanted = arrived.filter(scan => not before.backlog.history.is_withdrawn(scan))
+  after.unsaved == before.unsaved + wanted.map(scan => Change.added(scan))
 }
 
 fn Worker.take_answers(edit self) {
