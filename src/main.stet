@@ -13,12 +13,12 @@ import ./choice { Choice, Filter }
 import ./half_line
 import ./journal
 import ./operator
-import ./releases
+import ./requests
 import ./tracking
 import ./worker
 
 // Nothing but the `release` command asks for a release.
-claim never uses releases.request except [operator.release]
+claim never uses requests.save except [operator.release]
 
 // The state folder may hold other people's files, so only these few functions can change any.
 claim never uses files except [
@@ -27,8 +27,8 @@ claim never uses files except [
   half_line.withdraw,
   journal.open,
   journal.Journal.save,
-  releases.request,
-  releases.remove,
+  requests.save,
+  requests.remove,
 ]
 
 // Forwards parcel scans to a tracking service, in order for each parcel.

@@ -10,7 +10,7 @@ import server/scenarios {
   set_peer, start_command, wait, write_file,
 }
 import ./journal
-import ./releases
+import ./requests
 import ./samples { line }
 import ./scans
 
@@ -739,7 +739,7 @@ test "a release that can't make one of its requests says so, even if its output 
     Peers.refused = Set.of(["a b1", "c1"])
     expect run_command(run_arguments(), input: line("a b", 1) + line("c", 1)).exit_code == 3
     saved = main_host().run_function(() => journal.read("state"))
-    name = releases.request_name(saved.lanes["c"]) else panic("it's parked")
+    name = requests.name_for(saved.lanes["c"]) else panic("it's parked")
     write_file("state/releases/{name}/in-the-way", "")
 
     process = start_command("release --state state 'a b' c")
@@ -878,7 +878,7 @@ test "a request that's left over doesn't release a parcel that was parked again"
     _ = start_worker("a1")
     wait(10s)
     saved = main_host().run_function(() => journal.read("state"))
-    name = releases.request_name(saved.lanes["a"]) else panic("it's parked")
+    name = requests.name_for(saved.lanes["a"]) else panic("it's parked")
     for _ in 0..2 {
       write_file("state/releases/{name}", "")
       wait(10s)

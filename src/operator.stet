@@ -4,7 +4,7 @@ import io
 import ./backlog { Backlog }
 import ./choice { Choice, Filter }
 import ./journal
-import ./releases
+import ./requests
 
 pub type NotParked { parcel: Text }
 
@@ -32,13 +32,13 @@ fn load(folder: Path) -> Backlog {
 
 pub fn print_status(folder: Path, filter: Filter) {
   saved = load(folder)
-  requests = releases.waiting(folder)
+  waiting = requests.waiting(folder)
   Console.line("scans kept: {saved.scan_count()}, parcels parked: {saved.parked_count()}")
   for parcel in filter.parcels(saved) {
     lane = saved.lanes[parcel]
     scan = lane.scans[0]
     rejection = lane.rejections.last() else panic("a parked parcel has been rejected")
-    note: LogLine = if releases.is_requested(lane, requests) { " (release requested)" } else { "" }
+    note: LogLine = if requests.is_requested(lane, waiting) { " (release requested)" } else { "" }
     Console.line("parked {parcel} since {rejection.at}, holding {lane.scans.size}{note}")
     Console.line("  scan {scan.id} was rejected: {rejection.reason}")
     Console.line("  {scan.event.name} at {scan.place}, {scan.time}")
@@ -47,23 +47,23 @@ pub fn print_status(folder: Path, filter: Filter) {
 
 pub fn release(folder: Path, choice: Choice) {
   // Each request is for a parcel that the operator chose, as it's parked now.
-  claim before releases.request(_, name) {
+  claim before requests.save(_, name) {
     last load returned saved and any parcel in choice.parcels(saved) {
       any key, lane in saved.lanes {
-        (key == parcel or lane.scans[0].id == parcel) and releases.request_name(lane) == name
+        (key == parcel or lane.scans[0].id == parcel) and requests.name_for(lane) == name
       }
     }
   }
 
   // It's all or none: nothing is requested unless each has a request, and none is left out.
-  claim before releases.request(_, _) {
+  claim before requests.save(_, _) {
     last load returned saved
       and every parcel in choice.parcels(saved) { request_for(saved, parcel) is not none }
   }
 
   claim if succeeds {
     last load returned saved and every parcel in choice.parcels(saved) {
-      request_for(saved, parcel) is some(name) and releases.request(_, name) returned _
+      request_for(saved, parcel) is some(name) and requests.save(_, name) returned _
     }
   }
 
@@ -71,14 +71,14 @@ pub fn release(folder: Path, choice: Choice) {
   claim never uses Console except [confirm]
   claim never uses Stdout except [confirm]
   claim never uses Log except [confirm]
-  claim before releases.request(_, _) { confirm never called }
+  claim before requests.save(_, _) { confirm never called }
 
   saved = load(folder)
   parcels = choice.parcels(saved)
   if parcels.is_empty() { fail NoneChosen {} }
   names = parcels.map(parcel => request_for(saved, parcel) else fail NotParked { parcel })
   for at, name in names {
-    releases.request(folder, name) catch e {
+    requests.save(folder, name) catch e {
       confirm(parcels[..at])
       fail e
     }
@@ -100,9 +100,9 @@ fn confirm(parcels: [Text]) {
 
 // A parcel's name may be impossible to type, so its rejected scan's identifier will do as well.
 fn request_for(saved: Backlog, parcel: Str) -> Text? {
-  if saved.lanes.get(parcel) is some(lane) { return releases.request_name(lane) }
+  if saved.lanes.get(parcel) is some(lane) { return requests.name_for(lane) }
   for _, lane in saved.lanes {
-    if lane.scans[0].id == parcel { return releases.request_name(lane) }
+    if lane.scans[0].id == parcel { return requests.name_for(lane) }
   }
 
   none

@@ -11,12 +11,12 @@ import ./half_line
 import ./intake { Intake }
 import ./journal { Journal }
 import ./outages { OutageLog }
-import ./releases
+import ./requests
 import ./scans { Scan }
 import ./tracking
 
 const chunk_bytes = 64 << 10
-const release_check_interval = 1s
+const request_check_interval = 1s
 const longest_rest = 250ms
 
 // This wait mustn't grow. A journal that needs repair skips up to 32 tries between its attempts.
@@ -53,7 +53,7 @@ type Worker {
   dispatcher: Dispatcher,
   intake: Intake,
   delivered: Int = 0,
-  next_release_check: MonotonicTime = MonotonicTime.distant_past(),
+  next_request_check: MonotonicTime = MonotonicTime.distant_past(),
   outages: OutageLog = OutageLog.new(),
 }
   claim identical(@journal.saved, @dispatcher.saved)
@@ -77,7 +77,7 @@ pub fn run(folder: Path, service: tracking.Service, senders: Size) -> Summary {
   claim never uses Intake.stop except [Worker.stop_input]
 
   // A parcel is only released on request.
-  claim never uses Dispatcher.release except [Worker.take_releases]
+  claim never uses Dispatcher.release except [Worker.take_requests]
 
   // A call only starts from the dispatcher's choice, and only ends by a sender's answer.
   claim never uses Dispatcher.start_next except [Worker.start_calls]
@@ -155,7 +155,7 @@ fn Worker.work(edit self) {
     or (@intake.state is not :open and last Dispatcher.is_idle returned true)
 
   while not is_stopping() {
-    handled = @take_releases()
+    handled = @take_requests()
     if not @save_when_possible() { return }
     @remove_requests(handled)
     if @intake.state is not :open and @dispatcher.is_idle() { return }
@@ -232,12 +232,12 @@ fn Worker.start_calls(edit self) {
   }
 }
 
-// Waits for input, an answer, the next retry or the next check for releases. Returns the read,
+// Waits for input, an answer, the next retry or the next check for requests. Returns the read,
 // which may have been canceled.
 fn Worker.wait_for_news(self) -> Stdin.read {
   is_reading = @intake.state is :open
   next_retry = @dispatcher.next_due() else MonotonicTime.distant_future()
-  pause = min(next_retry, @next_release_check) - Clock.monotonic()
+  pause = min(next_retry, @next_request_check) - Clock.monotonic()
   (input, _, _) = tasks.race(
     () => read_input(is_reading),
     () => queue.wait_for_item(answers),
@@ -311,25 +311,25 @@ fn Worker.report(edit self, answer: Answer) {
 }
 
 // Releases the parcels that the operator has asked for, and returns the requests that it saw.
-fn Worker.take_releases(edit self) -> Set<Text> {
+fn Worker.take_requests(edit self) -> Set<Text> {
   claim before Dispatcher.release(_, parcel, _) {
-    last releases.waiting returned requests
+    last requests.waiting returned names
       and (old @dispatcher).backlog.lanes.get(parcel) is some(lane)
-      and releases.request_name(lane) is some(name)
-      and requests.has(name)
+      and requests.name_for(lane) is some(name)
+      and names.has(name)
   }
 
   now = Clock.monotonic()
-  if now < @next_release_check { return Set() }
-  @next_release_check = now + release_check_interval
-  requests = releases.waiting(@folder) catch e {
-    @put_off_releases(e)
+  if now < @next_request_check { return Set() }
+  @next_request_check = now + request_check_interval
+  names = requests.waiting(@folder) catch e {
+    @put_off_requests(e)
     return Set()
   }
 
-  if requests.is_empty() { return requests }
+  if names.is_empty() { return names }
   released = @dispatcher.backlog.lanes.filter_map((parcel, lane) => {
-    if releases.is_requested(lane, requests) { some(copy parcel) } else { none }
+    if requests.is_requested(lane, names) { some(copy parcel) } else { none }
   })
 
   for parcel in released {
@@ -337,23 +337,23 @@ fn Worker.take_releases(edit self) -> Set<Text> {
     Log.line("released {parcel}")
   }
 
-  requests
+  names
 }
 
-fn Worker.remove_requests(edit self, requests: Set<Text>) {
+fn Worker.remove_requests(edit self, names: Set<Text>) {
   proved require @dispatcher.unsaved.is_empty()  // Otherwise a crash could lose the release.
   claim identical(@dispatcher, old @dispatcher)
 
-  for name in requests {
-    releases.remove(@folder, name) catch e { return @put_off_releases(e) }
+  for name in names {
+    requests.remove(@folder, name) catch e { return @put_off_requests(e) }
   }
 }
 
 // Trouble with the requests mustn't stop the other parcels, so it's only logged.
-fn Worker.put_off_releases(edit self, trouble: io.Error) {
+fn Worker.put_off_requests(edit self, trouble: io.Error) {
   if trouble.reason is :canceled { return }
   Log.line("can't handle release requests: {trouble}")
-  @next_release_check = Clock.monotonic() + 1m
+  @next_request_check = Clock.monotonic() + 1m
 }
 
 // Waits out a full or failing disk. Nothing is read meanwhile, so the input backs up to its writer

@@ -6,7 +6,7 @@ import ./scans
 
 // A request is named after the rejection that parked the parcel. So one that's left over, as after
 // a crash, can't release the parcel again when it's next parked.
-pub fn request_name(lane: Lane) -> Text? {
+pub fn name_for(lane: Lane) -> Text? {
   claim if result is not none { lane.is_parked() }
 
   if not lane.is_parked() { return none }
@@ -19,7 +19,7 @@ fn is_request_name(name: Str) -> Bool {
   scans.is_id(id) and time?.to_int() is not none
 }
 
-pub fn request(folder: Path, name: Str) {
+pub fn save(folder: Path, name: Str) {
   io.make_folders("{folder}/releases")
   io.save("{folder}/releases/{name}", [])
 }
@@ -32,8 +32,8 @@ pub fn waiting(folder: Path) -> Set<Text> {
   Set.of(names.filter(is_request_name))
 }
 
-pub fn is_requested(lane: Lane, requests: Set<Text>) -> Bool {
-  request_name(lane) is some(name) and requests.has(name)
+pub fn is_requested(lane: Lane, names: Set<Text>) -> Bool {
+  name_for(lane) is some(name) and names.has(name)
 }
 
 // This needn't survive a power cut, since a request that comes back matches nothing.

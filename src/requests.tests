@@ -9,13 +9,13 @@ fn lane_of(parcel: Str, rejected_at: [Moment]) -> Lane {
 
 test "a request matches one parcel, and only for the time that it was parked" {
   now = Moment.epoch()
-  requests = Set.of([request_name(lane_of("a", [now, now, now])) else panic("it's parked")])
-  expect is_requested(lane_of("a", [now, now, now]), requests)
-  expect not is_requested(lane_of("b", [now, now, now]), requests)
-  expect not is_requested(lane_of("a", [now, now, now + 1us]), requests)
-  expect not is_requested(lane_of("a", [now, now]), requests)
+  names = Set.of([name_for(lane_of("a", [now, now, now])) else panic("it's parked")])
+  expect is_requested(lane_of("a", [now, now, now]), names)
+  expect not is_requested(lane_of("b", [now, now, now]), names)
+  expect not is_requested(lane_of("a", [now, now, now + 1us]), names)
+  expect not is_requested(lane_of("a", [now, now]), names)
 }
 
 test "every request is recognized, whatever the clock said" (parcel: scans.Name, at: Moment) {
-  expect is_request_name(request_name(lane_of(parcel, [at, at, at])) else panic("it's parked"))
+  expect is_request_name(name_for(lane_of(parcel, [at, at, at])) else panic("it's parked"))
 }
