@@ -1,6 +1,7 @@
 // forwarder run --state FOLDER --url URL [--senders N]
 // forwarder status --state FOLDER [FILTER]
 // forwarder release --state FOLDER (PARCEL... | FILTER | --all)
+// forwarder drop --state FOLDER (PARCEL... | FILTER)
 //
 // A FILTER is --at PLACE, --reason TEXT or both.
 //
@@ -13,12 +14,12 @@ import ./choice { Choice, Filter }
 import ./half_line
 import ./journal
 import ./operator
-import ./requests
+import ./requests { Request }
 import ./tracking
 import ./worker
 
-// Nothing but the `release` command asks for a release.
-claim never uses requests.save except [operator.release]
+// Nothing but the operator's commands makes a request.
+claim never uses requests.save except [operator.ask]
 
 // The state folder may hold other people's files, so only these few functions can change any.
 claim never uses files except [
@@ -42,6 +43,8 @@ type Command =
   | status(Filter)  // count the unacknowledged scans, and list the parked parcels
   // let parked parcels be sent again, by name or rejected scan's id
   | release(parcels: List<Text>, Filter, Release)
+  // withdraw parked parcels' rejected scans, so that their later scans go out
+  | drop(parcels: List<Text>, Filter)
 
 data Run {
   url: cli.Setting,      // the tracking service's address
@@ -92,27 +95,38 @@ fn exit_code(summary: worker.Summary, was_stopped: Bool) -> u8 {
 
 fn refuse(message: LogLine) -> u8 { cli.report(cli.invalid("forwarder", message)) }
 
-// Returns none unless the command line chooses parcels in exactly one way.
-fn choice_of(parcels: [Text], filter: Filter, all: Bool = false) -> Choice? {
+// Refuses a command line that doesn't choose parcels in exactly one way.
+fn ask(folder: Path, request: Request, parcels: [Text], filter: Filter, all: Bool = false) -> u8 {
+  claim before operator.ask(_, choice, asked) {
+    asked == request and match choice {
+      :named(names) => names == parcels
+      :matching(wanted) => wanted == filter and (all or filter != Filter {})
+    }
+  }
+
   is_named = not parcels.is_empty()
-  is_filtered = filter != Filter {}
-  if Int(is_named) + Int(is_filtered) + Int(all) != 1 { return none }
-  if is_named { :named(parcels) } else { :matching(filter) }
+  if Int(is_named) + Int(filter != Filter {}) + Int(all) != 1 {
+    return refuse("choose parcels in one way: by name, by --at and --reason, or by release --all")
+  }
+
+  operator.ask(folder, if is_named { :named(parcels) } else { :matching(filter) }, request)
+  0
 }
 
 fn perform(folder: Path, command: Command) -> u8 {
-  claim before operator.release(_, choice) {
-    command is :release(named, filter, options) and choice_of(named, filter, options.all) == choice
+  claim never uses operator.ask except [ask]
+  claim before ask(_, request, parcels, filter, all) {
+    match request {
+      :release => command == :release(parcels, filter, Release { all })
+      :drop => command == :drop(parcels, filter) and not all
+    }
   }
 
   match command {
     :run(options) => return run(folder, options)
     :status(filter) => operator.print_status(folder, filter)
-    :release(parcels, filter, options) => {
-      choice = choice_of(parcels, filter, options.all)
-        else return refuse("give either parcels, or --at and/or --reason, or --all")
-      operator.release(folder, choice)
-    }
+    :release(parcels, filter, options) => return ask(folder, :release, parcels, filter, options.all)
+    :drop(parcels, filter) => return ask(folder, :drop, parcels, filter)
   }
 
   0

@@ -4,12 +4,14 @@ import io
 import ./backlog { Backlog }
 import ./choice { Choice, Filter }
 import ./journal
-import ./requests
+import ./requests { Request }
 
-pub type NotParked { parcel: Text }
+pub type NotParked { parcel: Text, request: Request }
 
 pub NotParked is Shown {
-  fn text(self) -> LogLine { "parcel {@parcel} isn't parked, so nothing was released" }
+  fn text(self) -> LogLine {
+    "parcel {@parcel} isn't parked, so nothing was {@request.participle()}"
+  }
 }
 
 pub type NoneChosen {}
@@ -38,16 +40,32 @@ pub fn print_status(folder: Path, filter: Filter) {
     lane = saved.lanes[parcel]
     scan = lane.scans[0]
     rejection = lane.rejections.last() else panic("a parked parcel has been rejected")
-    note: LogLine = if requests.is_requested(lane, waiting) { " (release requested)" } else { "" }
+    note: LogLine = if requests.find(lane, waiting) is some(name) {
+      note_on(folder, name)
+    } else {
+      ""
+    }
+
     Console.line("parked {parcel} since {rejection.at}, holding {lane.scans.size}{note}")
     Console.line("  scan {scan.id} was rejected: {rejection.reason}")
     Console.line("  {scan.event.name} at {scan.place}, {scan.time}")
   }
 }
 
-pub fn release(folder: Path, choice: Choice) {
+fn note_on(folder: Path, request_name: Str) -> LogLine {
+  request = requests.read(folder, request_name) catch e {
+    // One that's missing has just been carried out.
+    return if e.reason is :missing { "" } else { " (its request can't be read)" }
+  }
+
+  " ({request.noun()} requested)"
+}
+
+pub fn ask(folder: Path, choice: Choice, request: Request) {
+  claim before requests.save(_, _, made) { made == request }
+
   // Each request is for a parcel that the operator chose, as it's parked now.
-  claim before requests.save(_, name) {
+  claim before requests.save(_, name, _) {
     last load returned saved and any parcel in choice.parcels(saved) {
       any key, lane in saved.lanes {
         (key == parcel or lane.scans[0].id == parcel) and requests.name_for(lane) == name
@@ -56,14 +74,14 @@ pub fn release(folder: Path, choice: Choice) {
   }
 
   // It's all or none: nothing is requested unless each has a request, and none is left out.
-  claim before requests.save(_, _) {
+  claim before requests.save(_, _, _) {
     last load returned saved
       and every parcel in choice.parcels(saved) { request_for(saved, parcel) is not none }
   }
 
   claim if succeeds {
     last load returned saved and every parcel in choice.parcels(saved) {
-      request_for(saved, parcel) is some(name) and requests.save(_, name) returned _
+      request_for(saved, parcel) is some(name) and requests.save(_, name, _) returned _
     }
   }
 
@@ -71,28 +89,31 @@ pub fn release(folder: Path, choice: Choice) {
   claim never uses Console except [confirm]
   claim never uses Stdout except [confirm]
   claim never uses Log except [confirm]
-  claim before requests.save(_, _) { confirm never called }
+  claim before requests.save(_, _, _) { confirm never called }
 
   saved = load(folder)
   parcels = choice.parcels(saved)
   if parcels.is_empty() { fail NoneChosen {} }
-  names = parcels.map(parcel => request_for(saved, parcel) else fail NotParked { parcel })
+  names = parcels.map(parcel => request_for(saved, parcel) else fail NotParked { parcel, request })
   for at, name in names {
-    requests.save(folder, name) catch e {
-      confirm(parcels[..at])
+    requests.save(folder, name, request) catch e {
+      confirm(parcels[..at], request)
       fail e
     }
   }
 
-  confirm(parcels)
+  confirm(parcels, request)
 }
 
 // Lost output doesn't end the command, so that its exit code and its error are about the requests.
-fn confirm(parcels: [Text]) {
+fn confirm(parcels: [Text], request: Request) {
   for parcel in parcels {
-    line: LogLine = "release requested for {parcel}"
+    line: LogLine = "{request.noun()} requested for {parcel}"
     io.write_stdout("{line}\n") catch e {
-      if e.reason is not :closed { Log.line("can't print which releases were requested: {e}") }
+      if e.reason is not :closed {
+        Log.line("can't print which {request.noun()}s were requested: {e}")
+      }
+
       return
     }
   }

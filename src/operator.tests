@@ -2,9 +2,11 @@
 // place and keeps each body that it's sent.
 import json
 import server/scenarios {
-  CommandResult, FakeResponse, PeerRequest, Peers, peer_address, run_command,
+  CommandResult, FakeResponse, HostProcess, PeerRequest, Peers, main_host, peer_address, read_file,
+  run_command, start_command, wait, write_file,
 }
 import ./main as program
+import ./scans
 
 with scenarios, Peers = Tracker {}
 
@@ -47,6 +49,19 @@ fn run_arguments() -> Text { "run --state state --url {peer_address("tracking")}
 fn forward(input: Str = "") -> CommandResult { run_command(run_arguments(), input) }
 fn command(arguments: Str) -> CommandResult { run_command("--state state {arguments}") }
 fn status() -> Text { command("status").stdout }
+
+fn delivered() -> Text { Peers.delivered.join(" ") }
+
+fn id_of(parcel: Str, place: Str) -> Text { scans.parse(lines(parcel, place)).id }
+
+// Starts a worker whose input stays open.
+fn start_worker() -> HostProcess { start_command(run_arguments()) }
+
+// Where a request for this parked parcel is kept.
+fn request_file(parcel: Str) -> Text {
+  saved = main_host().run_function(() => journal.read("state"))
+  "state/releases/{request_for(saved, parcel) else panic("it's parked")}"
+}
 
 // Feeds in the scans, of which the service rejects those at these places.
 fn park(input: Str, places: Str, reason: Str = "unknown place") {
@@ -113,5 +128,96 @@ test "parcels have to be chosen in exactly one way" {
     }
 
     expect command("status --all").exit_code == 2 and not status().contains("requested")
+  })
+}
+
+// ## Dropping
+
+test "a drop replaces a waiting release, and takes out every copy of the rejected scan" {
+  at_depot(() => {
+    park(lines("P", "1 2 3 1 2 3"), "2")
+    expect status().contains("holding 5\n") and command("release P").exit_code == 0
+    expect command("drop P") == CommandResult { stdout: "drop requested for P\n" }
+    expect status().contains("holding 5 (drop requested)\n")
+
+    Peers.reasons.clear()
+    result = forward()
+    expect result.exit_code == 0 and delivered() == "1 3 1 3"
+    expect result.stderr.count("dropped P: scan {id_of("P", "2")}\n") == 1
+  })
+}
+
+test "a release replaces a waiting drop" {
+  at_depot(() => {
+    park(lines("P", "1 2"), "1")
+    expect command("drop P").exit_code == 0 and command("release P").exit_code == 0
+    expect status().contains("(release requested)")
+    Peers.reasons.clear()
+    expect forward().exit_code == 0 and delivered() == "1 2"
+  })
+}
+
+test "a running worker drops a parcel's only scan, and ignores it from then on" {
+  at_depot(() => {
+    park(lines("P", "1") + lines("Q", "1"), "1")
+    process = start_worker()
+    wait(10s)
+    expect command("drop {id_of("P", "1")}").exit_code == 0
+    wait(1100ms)
+    expect status().starts_with("scans kept: 1, parcels parked: 1\nparked Q")
+
+    Peers.reasons.clear()
+    expect command("release Q").exit_code == 0
+    process.type_text(lines("P", "1 2"))
+    wait(2s)
+    process.close_input()
+    expect process.wait_for_exit(1s) == 0 and Peers.delivered.sorted() == ["1", "2"]
+
+    result = forward(lines("P", "1"))
+    expect result.exit_code == 0 and result.stderr.contains("lines skipped: 0")
+    expect result.stderr.contains("ignored P: scan {id_of("P", "1")} was withdrawn\n")
+    expect Peers.delivered.size == 2
+  })
+}
+
+test "drop requests nothing unless it has parcels, and each is parked" {
+  at_depot(() => {
+    park(lines("P", "1") + lines("Q", "2"), "1")
+    expect command("drop P Q") == CommandResult {
+      exit_code: 1,
+      stderr: "forwarder: parcel Q isn't parked, so nothing was dropped\n",
+    }
+
+    for (options, code) in [("--at belt7", 1), ("", 2), ("--all", 2), ("P --at 1", 2)] {
+      result = command("drop {options}")
+      expect result.exit_code == code and result.stdout == ""
+    }
+
+    expect not status().contains("requested")
+  })
+}
+
+test "a drop that's left over doesn't apply to the parcel's next parking" {
+  at_depot(() => {
+    park(lines("P", "1 2"), "1 2")
+    path = request_file("P")
+    expect command("drop P").exit_code == 0
+    contents = read_file(path) else panic("it was requested")
+    for _ in 0..2 {
+      write_file(path, contents)
+      expect forward().exit_code == 3 and read_file(path) is none
+      expect status().contains("sorting at 2,") and Peers.bodies.size == 6
+    }
+  })
+}
+
+test "a request that can't be read does nothing, holds up no other, and can be replaced" {
+  at_depot(() => {
+    park(lines("P", "1 p") + lines("Q", "1 q"), "1")
+    write_file(request_file("P"), `"dro`)
+    expect command("drop Q").exit_code == 0
+    expect forward().stderr.contains("can't handle") and delivered() == "q"
+    expect status().contains("(its request can't be read)") and Peers.bodies.size == 7
+    expect command("drop P").exit_code == 0 and forward().exit_code == 0 and delivered() == "q p"
   })
 }

@@ -1,11 +1,25 @@
-// How the operator's release reaches the worker, which is the only writer of the journal. A request
-// is an empty file in releases/, and waits there if no worker is running.
+// How the operator's requests reach the worker, which is the only writer of the journal. A request
+// is a file in releases/, and waits there if no worker is running.
 import io
+import json { Json }
 import ./backlog { Lane }
 import ./scans
 
+pub type Request = release | drop
+pub Request is Json { is_saved = true }
+
+pub table Request.noun(self) -> LogLine {
+  :release => "release"
+  :drop    => "drop"
+}
+
+pub table Request.participle(self) -> LogLine {
+  :release => "released"
+  :drop    => "dropped"
+}
+
 // A request is named after the rejection that parked the parcel. So one that's left over, as after
-// a crash, can't release the parcel again when it's next parked.
+// a crash, can't apply again when the parcel is next parked, and a new one replaces any other.
 pub fn name_for(lane: Lane) -> Text? {
   claim if result is not none { lane.is_parked() }
 
@@ -19,9 +33,18 @@ fn is_request_name(name: Str) -> Bool {
   scans.is_id(id) and time?.to_int() is not none
 }
 
-pub fn save(folder: Path, name: Str) {
+// A release is an empty file, as it was before there were other kinds. So the save has to be
+// durable, or a power cut could turn any request into a release.
+pub fn save(folder: Path, name: Str, request: Request) {
   io.make_folders("{folder}/releases")
-  io.save("{folder}/releases/{name}", [])
+  io.save("{folder}/releases/{name}", if request is :release { "" } else { json.encode(request) })
+}
+
+pub fn read(folder: Path, name: Str) -> Request {
+  path: Path = "{folder}/releases/{name}"
+  contents = io.read(path)
+  if contents.is_empty() { return :release }
+  json.decode<Request>(contents) catch _ { fail io.error(path, :invalid) }
 }
 
 pub fn waiting(folder: Path) -> Set<Text> {
@@ -32,8 +55,10 @@ pub fn waiting(folder: Path) -> Set<Text> {
   Set.of(names.filter(is_request_name))
 }
 
-pub fn is_requested(lane: Lane, names: Set<Text>) -> Bool {
-  name_for(lane) is some(name) and names.has(name)
+// The one of these requests that was made for the parcel as it's parked now.
+pub fn find(lane: Lane, names: Set<Text>) -> Text? {
+  name = try name_for(lane)
+  if names.has(name) { name } else { none }
 }
 
 // This needn't survive a power cut, since a request that comes back matches nothing.

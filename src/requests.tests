@@ -10,10 +10,10 @@ fn lane_of(parcel: Str, rejected_at: [Moment]) -> Lane {
 test "a request matches one parcel, and only for the time that it was parked" {
   now = Moment.epoch()
   names = Set.of([name_for(lane_of("a", [now, now, now])) else panic("it's parked")])
-  expect is_requested(lane_of("a", [now, now, now]), names)
-  expect not is_requested(lane_of("b", [now, now, now]), names)
-  expect not is_requested(lane_of("a", [now, now, now + 1us]), names)
-  expect not is_requested(lane_of("a", [now, now]), names)
+  expect find(lane_of("a", [now, now, now]), names) is not none
+  expect find(lane_of("b", [now, now, now]), names) is none
+  expect find(lane_of("a", [now, now, now + 1us]), names) is none
+  expect find(lane_of("a", [now, now]), names) is none
 }
 
 test "every request is recognized, whatever the clock said" (parcel: scans.Name, at: Moment) {

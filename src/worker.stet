@@ -11,9 +11,10 @@ import ./half_line
 import ./intake { Intake }
 import ./journal { Journal }
 import ./outages { OutageLog }
-import ./requests
+import ./requests { Request }
 import ./scans { Scan }
 import ./tracking
+import ./withdrawals { Withdrawal }
 
 const chunk_bytes = 64 << 10
 const request_check_interval = 1s
@@ -76,8 +77,10 @@ pub fn run(folder: Path, service: tracking.Service, senders: Size) -> Summary {
   claim never uses Intake.accept except [Worker.take_input]
   claim never uses Intake.stop except [Worker.stop_input]
 
-  // A parcel is only released on request.
-  claim never uses Dispatcher.release except [Worker.take_requests]
+  // A parcel is only released, and a scan only withdrawn, on request.
+  claim never uses Dispatcher.release except [Worker.carry_out]
+  claim never uses Dispatcher.withdraw except [Worker.carry_out]
+  claim never uses Worker.carry_out except [Worker.take_requests]
 
   // A call only starts from the dispatcher's choice, and only ends by a sender's answer.
   claim never uses Dispatcher.start_next except [Worker.start_calls]
@@ -310,38 +313,65 @@ fn Worker.report(edit self, answer: Answer) {
   @outages.note_verdict(answer.parcel)
 }
 
-// Releases the parcels that the operator has asked for, and returns the requests that it saw.
+// Does what the operator has asked for, and returns the requests that are finished with.
 fn Worker.take_requests(edit self) -> Set<Text> {
-  claim before Dispatcher.release(_, parcel, _) {
+  claim before Worker.carry_out(_, parcel, request) {
     last requests.waiting returned names
       and (old @dispatcher).backlog.lanes.get(parcel) is some(lane)
       and requests.name_for(lane) is some(name)
       and names.has(name)
+      and last requests.read(_, name) returned found
+      and found == request
   }
 
   now = Clock.monotonic()
   if now < @next_request_check { return Set() }
   @next_request_check = now + request_check_interval
-  names = requests.waiting(@folder) catch e {
+  var names = requests.waiting(@folder) catch e {
     @put_off_requests(e)
     return Set()
   }
 
   if names.is_empty() { return names }
-  released = @dispatcher.backlog.lanes.filter_map((parcel, lane) => {
-    if requests.is_requested(lane, names) { some(copy parcel) } else { none }
+  requested = @dispatcher.backlog.lanes.filter_map((parcel, lane) => {
+    requests.find(lane, names).map(name => (copy parcel, copy name))
   })
 
-  for parcel in released {
-    @dispatcher.release(parcel, now)
-    Log.line("released {parcel}")
+  for (parcel, name) in requested {
+    request = requests.read(@folder, name) catch e {
+      @put_off_requests(e)
+      names.swap_remove(name)
+      continue
+    }
+
+    @carry_out(parcel, request)
   }
 
   names
 }
 
+fn Worker.carry_out(edit self, parcel: Str, request: Request) {
+  require @dispatcher.backlog.is_parked(parcel)
+
+  if request is :release {
+    @dispatcher.release(parcel, Clock.monotonic())
+    return Log.line("released {parcel}")
+  }
+
+  lane = @dispatcher.backlog.lanes[parcel]
+  rejection = lane.rejections.last() else panic("a parked parcel has been rejected")
+  withdrawal = Withdrawal {
+    scan: lane.scans[0],
+    reason: rejection.reason,
+    at: Clock.now(),
+    corrected: none,
+  }
+
+  @dispatcher.withdraw(withdrawal, Clock.monotonic())
+}
+
 fn Worker.remove_requests(edit self, names: Set<Text>) {
-  proved require @dispatcher.unsaved.is_empty()  // Otherwise a crash could lose the release.
+  proved require @dispatcher.unsaved.is_empty()  // Otherwise a crash could lose the request.
   claim identical(@dispatcher, old @dispatcher)
 
   for name in names {
@@ -383,7 +413,16 @@ fn Worker.save(edit self) {
 
   if @dispatcher.unsaved.is_empty() { return }
   tasks.uncanceled(forever, () => @journal.save(@dispatcher.unsaved, @dispatcher.backlog))
+  for change in @dispatcher.unsaved {
+    if change is :withdrawn(withdrawal) { announce(withdrawal) }
+  }
+
   @dispatcher.mark_saved()
+}
+
+// This waits for the save, so that the log never tells of a withdrawal that a kill then undoes.
+fn announce(withdrawal: Withdrawal) {
+  Log.line("dropped {withdrawal.scan.parcel}: scan {withdrawal.scan.id}")
 }
 
 fn Worker.summary(self) -> Summary {
