@@ -2,6 +2,7 @@
 // forwarder status --state FOLDER [FILTER]
 // forwarder release --state FOLDER (PARCEL... | FILTER | --all)
 // forwarder drop --state FOLDER (PARCEL... | FILTER)
+// forwarder history --state FOLDER
 //
 // A FILTER is --at PLACE, --reason TEXT or both.
 //
@@ -45,6 +46,7 @@ type Command =
   | release(parcels: List<Text>, Filter, Release)
   // withdraw parked parcels' rejected scans, so that their later scans go out
   | drop(parcels: List<Text>, Filter)
+  | history  // print every withdrawal, oldest first, one JSON object to a line
 
 data Run {
   url: cli.Setting,      // the tracking service's address
@@ -125,6 +127,7 @@ fn perform(folder: Path, command: Command) -> u8 {
   match command {
     :run(options) => return run(folder, options)
     :status(filter) => operator.print_status(folder, filter)
+    :history => operator.print_history(folder)
     :release(parcels, filter, options) => return ask(folder, :release, parcels, filter, options.all)
     :drop(parcels, filter) => return ask(folder, :drop, parcels, filter)
   }

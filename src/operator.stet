@@ -1,10 +1,12 @@
 // The operator's commands, which work whether or not a worker is running.
 import error
 import io
+import json { Json }
 import ./backlog { Backlog }
 import ./choice { Choice, Filter }
 import ./journal
 import ./requests { Request }
+import ./scans { Scan }
 
 pub type NotParked { parcel: Text, request: Request }
 
@@ -59,6 +61,25 @@ fn note_on(folder: Path, request_name: Str) -> LogLine {
   }
 
   " ({request.noun()} requested)"
+}
+
+type Action = dropped | corrected
+data HistoryLine is Json { action: Action, at: Moment, reason: Text, scan: Scan, to: Scan? }
+
+pub fn print_history(folder: Path) {
+  saved = load(folder)
+  for entry in saved.history.entries {
+    action: Action = if entry.corrected is none { :dropped } else { :corrected }
+    line = HistoryLine {
+      action,
+      at: entry.at,
+      reason: entry.reason,
+      scan: entry.scan,
+      to: entry.corrected,
+    }
+
+    Console.print(json.encode(line))
+  }
 }
 
 pub fn ask(folder: Path, choice: Choice, request: Request) {

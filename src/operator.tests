@@ -1,6 +1,7 @@
 // These tests run the real main, as main.tests does, against a service that rejects scans by their
 // place and keeps each body that it's sent.
 import json
+import time
 import server/scenarios {
   CommandResult, FakeResponse, HostProcess, PeerRequest, Peers, main_host, peer_address, read_file,
   run_command, start_command, wait, write_file,
@@ -49,6 +50,12 @@ fn run_arguments() -> Text { "run --state state --url {peer_address("tracking")}
 fn forward(input: Str = "") -> CommandResult { run_command(run_arguments(), input) }
 fn command(arguments: Str) -> CommandResult { run_command("--state state {arguments}") }
 fn status() -> Text { command("status").stdout }
+
+fn history() -> List<HistoryLine> {
+  result = command("history")
+  expect result.exit_code == 0
+  result.stdout.lines().map(line => json.decode_strict<HistoryLine>(line))
+}
 
 fn delivered() -> Text { Peers.delivered.join(" ") }
 
@@ -144,6 +151,7 @@ test "a drop replaces a waiting release, and takes out every copy of the rejecte
     result = forward()
     expect result.exit_code == 0 and delivered() == "1 3 1 3"
     expect result.stderr.count("dropped P: scan {id_of("P", "2")}\n") == 1
+    expect history().map(line => (line.action, line.to)) == [(:dropped, none)]
   })
 }
 
@@ -219,5 +227,41 @@ test "a request that can't be read does nothing, holds up no other, and can be r
     expect forward().stderr.contains("can't handle") and delivered() == "q"
     expect status().contains("(its request can't be read)") and Peers.bodies.size == 7
     expect command("drop P").exit_code == 0 and forward().exit_code == 0 and delivered() == "q p"
+  })
+}
+
+// ## The history
+
+test "history gives each withdrawal once it's carried out, oldest first, while a worker runs" {
+  at_depot(() => {
+    park(lines("Q", "1") + lines("P", "1"), "1", "no \"such\"\nplace")
+    expect command("drop Q").exit_code == 0 and command("history") == CommandResult {}
+    wait(1m)
+    _ = start_worker()
+    wait(1m)
+    expect command("drop P").exit_code == 0
+    wait(2s)
+
+    printed = command("history").stdout.lines()
+    expect printed.size == 2
+    for at, parcel in ["Q", "P"] {
+      body =
+        Peers.bodies.first_where(sent => sent.contains("\"{parcel}\"")) else panic("it was sent")
+      when = json.parse(printed[at]).at("at").text()
+      expect when.starts_with("2027-03-01T09:0{at + 1}:") and time.parse(when) == history()[at].at
+      expect printed[at]
+        == `{"action":"dropped","at":"`
+          + when
+          + `","reason":"no \"such\"\nplace","scan":`
+          + body
+          + `}`
+    }
+  })
+}
+
+test "history is empty after a run with no input" {
+  at_depot(() => {
+    expect forward().exit_code == 0 and command("history") == CommandResult {}
+    expect command("drop --at belt7").exit_code == 1
   })
 }
