@@ -2,7 +2,8 @@
 // forwarder status --state FOLDER [FILTER]
 // forwarder release --state FOLDER (PARCEL... | FILTER | --all)
 // forwarder drop --state FOLDER (PARCEL... | FILTER)
-// forwarder history --state FOLDER
+// forwarder correct --state FOLDER (PARCEL... | FILTER) [--place PLACE] [--event EVENT] [--time
+// TIME] forwarder history --state FOLDER
 //
 // A FILTER is --at PLACE, --reason TEXT or both.
 //
@@ -11,11 +12,14 @@ import cli
 import io
 import settings
 import sockets
+import system
+import time
 import ./choice { Choice, Filter }
 import ./half_line
 import ./journal
 import ./operator
 import ./requests { Request }
+import ./scans { Correction, Event, Name }
 import ./tracking
 import ./worker
 
@@ -46,6 +50,8 @@ type Command =
   | release(parcels: List<Text>, Filter, Release)
   // withdraw parked parcels' rejected scans, so that their later scans go out
   | drop(parcels: List<Text>, Filter)
+  // withdraw parked parcels' rejected scans, and send corrected ones in their place
+  | correct(parcels: List<Text>, Filter, Correct)
   | history  // print every withdrawal, oldest first, one JSON object to a line
 
 data Run {
@@ -57,8 +63,18 @@ data Release {
   all: Bool,  // choose every parked parcel
 }
 
+data Correct {
+  place: Text?,           // the right place
+  event: Event?,          // the right event
+  time: time.Timestamp?,  // the right time, in RFC 3339
+}
+
 Options is cli.Cli { state as "--state FOLDER", command as "COMMAND" }
 Run is cli.Cli { url as "--url URL" }
+
+Correct is cli.Cli {
+  place as "--place PLACE", event as "--event", time as "--time TIME"
+}
 
 // Each sender needs a connection, and many systems allow a process only 1,024 open files.
 type Senders = Int where 1 <= it <= 1000
@@ -95,7 +111,20 @@ fn exit_code(summary: worker.Summary, was_stopped: Bool) -> u8 {
   if summary.parked_parcels > 0 or summary.skipped_lines > 0 { needs_attention } else { 0 }
 }
 
-fn refuse(message: LogLine) -> u8 { cli.report(cli.invalid("forwarder", message)) }
+fn invalid(message: LogLine) -> cli.Error { cli.invalid("forwarder", message) }
+fn refuse(message: LogLine) -> u8 { cli.report(invalid(message)) }
+
+fn Correct.correction(self) -> Correction {
+  var correction = Correction { event: @event, time: @time }
+  if @place is some(typed) {
+    // An argument needn't be UTF-8, but a line of input has to be.
+    place = system.raw_name_bytes(typed).into_text() else fail invalid("--place isn't UTF-8")
+    correction.place = Name.of(place) else fail invalid("--place can't be blank")
+  }
+
+  if correction == Correction {} { fail invalid("correct needs --place, --event or --time") }
+  correction
+}
 
 // Refuses a command line that doesn't choose parcels in exactly one way.
 fn ask(folder: Path, request: Request, parcels: [Text], filter: Filter, all: Bool = false) -> u8 {
@@ -121,6 +150,10 @@ fn perform(folder: Path, command: Command) -> u8 {
     match request {
       :release => command == :release(parcels, filter, Release { all })
       :drop => command == :drop(parcels, filter) and not all
+      :correct(correction) => command is :correct(named, wanted, options)
+        and (named, wanted, all) == (parcels, filter, false)
+        and last Correct.correction(given) returned made
+        and (given, made) == (options, correction)
     }
   }
 
@@ -130,6 +163,10 @@ fn perform(folder: Path, command: Command) -> u8 {
     :history => operator.print_history(folder)
     :release(parcels, filter, options) => return ask(folder, :release, parcels, filter, options.all)
     :drop(parcels, filter) => return ask(folder, :drop, parcels, filter)
+    :correct(parcels, filter, options) => {
+      correction = options.correction() catch e { return cli.report(e) }
+      return ask(folder, :correct(correction), parcels, filter)
+    }
   }
 
   0

@@ -933,8 +933,9 @@ test "nothing is released if a parcel isn't parked" {
 
 test "a mistyped folder isn't taken for an empty backlog" {
   at_depot(() => {
-    expect run_command("{each("status", "release a", "drop a", "history")} --state typo")
-      == CommandResult { exit_code: 1, stderr: "forwarder: no worker has run with --state typo\n" }
+    expect run_command(
+      "{each("status", "release a", "drop a", "correct --place b a", "history")} --state typo"
+    ) == CommandResult { exit_code: 1, stderr: "forwarder: no worker has run with --state typo\n" }
   })
 }
 

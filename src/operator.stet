@@ -2,7 +2,7 @@
 import error
 import io
 import json { Json }
-import ./backlog { Backlog }
+import ./backlog { Backlog, Lane }
 import ./choice { Choice, Filter }
 import ./journal
 import ./requests { Request }
@@ -13,6 +13,14 @@ pub type NotParked { parcel: Text, request: Request }
 pub NotParked is Shown {
   fn text(self) -> LogLine {
     "parcel {@parcel} isn't parked, so nothing was {@request.participle()}"
+  }
+}
+
+pub type Unchanged { parcel: Text }
+
+pub Unchanged is Shown {
+  fn text(self) -> LogLine {
+    "the scan of parcel {@parcel} would stay the same, so nothing was corrected"
   }
 }
 
@@ -96,13 +104,18 @@ pub fn ask(folder: Path, choice: Choice, request: Request) {
 
   // It's all or none: nothing is requested unless each has a request, and none is left out.
   claim before requests.save(_, _, _) {
-    last load returned saved
-      and every parcel in choice.parcels(saved) { request_for(saved, parcel) is not none }
+    last load returned saved and every parcel in choice.parcels(saved) {
+      lane_of(saved, parcel) is some(lane)
+        and requests.name_for(lane) is not none
+        and request.replacement(lane.scans[0]) != lane.scans[0]
+    }
   }
 
   claim if succeeds {
     last load returned saved and every parcel in choice.parcels(saved) {
-      request_for(saved, parcel) is some(name) and requests.save(_, name, _) returned _
+      lane_of(saved, parcel) is some(lane)
+        and requests.name_for(lane) is some(name)
+        and requests.save(_, name, _) returned _
     }
   }
 
@@ -115,7 +128,13 @@ pub fn ask(folder: Path, choice: Choice, request: Request) {
   saved = load(folder)
   parcels = choice.parcels(saved)
   if parcels.is_empty() { fail NoneChosen {} }
-  names = parcels.map(parcel => request_for(saved, parcel) else fail NotParked { parcel, request })
+  names = parcels.map(parcel => {
+    lane = lane_of(saved, parcel) else fail NotParked { parcel, request }
+    name = requests.name_for(lane) else fail NotParked { parcel, request }
+    if request.replacement(lane.scans[0]) == lane.scans[0] { fail Unchanged { parcel } }
+    name
+  })
+
   for at, name in names {
     requests.save(folder, name, request) catch e {
       confirm(parcels[..at], request)
@@ -141,10 +160,10 @@ fn confirm(parcels: [Text], request: Request) {
 }
 
 // A parcel's name may be impossible to type, so its rejected scan's identifier will do as well.
-fn request_for(saved: Backlog, parcel: Str) -> Text? {
-  if saved.lanes.get(parcel) is some(lane) { return requests.name_for(lane) }
+fn lane_of(saved: Backlog, parcel: Str) -> read Lane? {
+  if saved.lanes.get(parcel) is some(lane) { return lane }
   for _, lane in saved.lanes {
-    if lane.scans[0].id == parcel { return requests.name_for(lane) }
+    if lane.scans[0].id == parcel { return lane }
   }
 
   none

@@ -1,6 +1,7 @@
 // These tests run the real main, as main.tests does, against a service that rejects scans by their
 // place and keeps each body that it's sent.
 import json
+import shlex
 import time
 import server/scenarios {
   CommandResult, FakeResponse, HostProcess, PeerRequest, Peers, main_host, peer_address, read_file,
@@ -67,7 +68,7 @@ fn start_worker() -> HostProcess { start_command(run_arguments()) }
 // Where a request for this parked parcel is kept.
 fn request_file(parcel: Str) -> Text {
   saved = main_host().run_function(() => journal.read("state"))
-  "state/releases/{request_for(saved, parcel) else panic("it's parked")}"
+  "state/releases/{requests.name_for(saved.lanes[parcel]) else panic("it's parked")}"
 }
 
 // Feeds in the scans, of which the service rejects those at these places.
@@ -227,6 +228,134 @@ test "a request that can't be read does nothing, holds up no other, and can be r
     expect forward().stderr.contains("can't handle") and delivered() == "q"
     expect status().contains("(its request can't be read)") and Peers.bodies.size == 7
     expect command("drop P").exit_code == 0 and forward().exit_code == 0 and delivered() == "q p"
+  })
+}
+
+// ## Correcting
+
+// This is README.md's example.
+const first_parcel = """
+  \{"parcel":"P1","event":"arrival","place":"dock 3","time":"2027-01-06T08:00:00Z"}
+  \{"parcel":"P1","event":"departure","place":"gate 9","time":"2027-01-06T08:30:00Z"}
+
+  """
+const second_parcel = """
+  \{"parcel":"P2","event":"arrival","place":"nowhere","time":"2027-01-06T08:00:05Z"}
+  \{"parcel":"P2","event":"sorting","place":"belt 1","time":"2027-01-06T08:02:00Z"}
+
+  """
+const rejected_id = "fccd23a3b6479d96960d633c4897c15f"
+const sorting_id = "3bd8d954b73935d938d17a162311b224"
+
+// Runs a worker to its end, and returns the identifiers that it sent.
+fn sent_by_a_run(exit_code: Int, input: Str = "") -> List<Text> {
+  Peers.bodies.clear()
+  expect forward(input).exit_code == exit_code
+  Peers.bodies.map(body => json.decode<Scan>(body).id)
+}
+
+test "a corrected scan goes out first, and the rejected one never again" {
+  corrected_id = "e0bea8cf1511125fa01a832ee44b7e61"
+  at_depot(() => {
+    park(first_parcel + second_parcel, "nowhere")
+    expect status().ends_with("\n  arrival at nowhere, 2027-01-06T08:00:05Z\n")
+    expect command("correct --place nowhere P2").exit_code == 1
+    expect command(`correct --place "dock 3" P2`)
+      == CommandResult { stdout: "correction requested for P2\n" }
+    expect status().contains("(correction requested)") and history().is_empty()
+
+    expect sent_by_a_run(exit_code: 0) == [corrected_id, sorting_id]
+    [line] = history() else panic("there's one line")
+    expect line.action is :corrected and line.scan.id == rejected_id
+    expect line.to is some(to) and json.encode(to) == Peers.bodies[0]
+    expect sent_by_a_run(exit_code: 0, second_parcel) == [sorting_id]
+  })
+}
+
+test "a correction that's rejected too can be corrected back" {
+  second_id = "59ce8cc37e17d54a305c6a263db7bbb0"
+  at_depot(() => {
+    park(first_parcel + second_parcel, "nowhere")
+    Peers.reasons["nowhere 2"] = "unknown place"
+    expect command(`correct --place "nowhere 2" P2`).exit_code == 0
+    expect sent_by_a_run(exit_code: 3) == [second_id, second_id, second_id]
+
+    Peers.reasons.clear()
+    expect command("correct --place nowhere P2").exit_code == 0
+    expect sent_by_a_run(exit_code: 0) == [rejected_id, sorting_id] and history().size == 2
+    expect sent_by_a_run(exit_code: 0, second_parcel) == [rejected_id, sorting_id]
+  })
+}
+
+test "a correction replaces one that's waiting, and changes only the rejected scan" {
+  at_depot(() => {
+    park(lines("P", "1 2 1") + lines("Q", "1"), "1")
+    expect command("correct --place 9 --at 1").stdout.lines().size == 2
+    expect command("correct --event departure --time 2027-03-01T10:00:00.50+01:00 P").exit_code == 0
+    Peers.reasons.clear()
+    result = forward()
+    expect result.exit_code == 0 and Peers.delivered.sorted() == ["1", "2", "9"]
+
+    wanted =
+      scans.parse(lines("P", "1").replace("sorting", "departure").replace("08:00:00", "09:00:00.5"))
+    expect Peers.bodies.has(json.encode(wanted))
+    expect result.stderr.count("corrected P: scan {id_of("P", "1")} is now {wanted.id}\n") == 1
+  })
+}
+
+test "nothing is corrected if any parcel's scan would stay the same" {
+  options = each(
+    "--place 2 P Q",
+    "--place 2 --reason why",
+    "--event sorting P",
+    "--time 2027-03-01T09:00:00.0+01:00 P",
+  )
+  at_depot(() => {
+    park(lines("P", "1") + lines("Q", "2"), "1 2", "why")
+    result = command("correct {options}")
+    expect result.exit_code == 1 and result.stdout == "" and result.stderr.contains("the same")
+    expect not status().contains("requested")
+  })
+}
+
+test "correct needs something to change, and one way to choose parcels" {
+  at_depot(() => {
+    park(lines("P", "1"), "1")
+    for options in ["P", "--at 1", "--place 2", "--place 2 --all", "--place 2 --at 1 P"] {
+      expect command("correct {options}").exit_code == 2
+    }
+  })
+}
+
+test "correct allows just the values that a line of input does" {
+  (field, value) = each(
+    ("place", ""),
+    ("place", " \t"),
+    ("place", " ä\n"),
+    ("place", "-x"),
+    ("event", "lunch"),
+    ("event", "Arrival"),
+    ("event", "arrival"),
+    ("time", "2027-02-30T08:00:00Z"),
+    ("time", "2027-02-03"),
+    ("time", "2027-02-03T08:00:00"),
+    ("time", "2027-02-03 08:00:00Z"),
+    ("time", "2027-02-03t08:00:00z"),
+    ("time", " 2027-02-03T08:00:00Z"),
+    ("time", "2016-12-31T23:59:60Z"),
+    ("time", "2027-02-03T08:00:00.1234567891Z"),
+    ("time", "0000-01-01T00:00:00+01:00"),
+    ("time", "9999-12-31T23:59:59.999999999Z"),
+  )
+  usual = Map.of_pairs([("place", "1"), ("event", "sorting"), ("time", "2027-03-01T08:00:00Z")])
+  input = lines("P", "1").replace(json.quote(usual[field]), json.quote(value))
+  wanted: Scan? = some(scans.parse(input)) catch _ { none }
+  at_depot(() => {
+    park(lines("P", "1"), "1")
+    result = command("correct --{field}={shlex.quote(value)} P")
+    expect result.exit_code == if wanted is none { 2 } else { 0 }
+    Peers.reasons.clear()
+    if wanted is some(scan) { expect sent_by_a_run(exit_code: 0) == [scan.id] }
   })
 }
 

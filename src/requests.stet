@@ -3,19 +3,26 @@
 import io
 import json { Json }
 import ./backlog { Lane }
-import ./scans
+import ./scans { Correction, Scan }
 
-pub type Request = release | drop
+pub type Request = release | drop | correct(Correction)
 pub Request is Json { is_saved = true }
 
 pub table Request.noun(self) -> LogLine {
-  :release => "release"
-  :drop    => "drop"
+  :release    => "release"
+  :drop       => "drop"
+  :correct(_) => "correction"
 }
 
 pub table Request.participle(self) -> LogLine {
-  :release => "released"
-  :drop    => "dropped"
+  :release    => "released"
+  :drop       => "dropped"
+  :correct(_) => "corrected"
+}
+
+// The scan that's to take the place of the rejected one, if this is a correction.
+pub fn Request.replacement(self, rejected: Scan) -> Scan? {
+  if self is :correct(correction) { rejected.corrected(correction) } else { none }
 }
 
 // A request is named after the rejection that parked the parcel. So one that's left over, as after

@@ -22,8 +22,28 @@ data Reading is Json { parcel: Name, event: Event, place: Name, time: time.Times
 
 // Reads one line of input. The identifier depends only on what the scan says, so input can safely
 // be fed in again after a crash.
-pub fn parse(line: [u8]) -> Scan {
-  reading = json.decode<Reading>(line)
+pub fn parse(line: [u8]) -> Scan { identify(json.decode<Reading>(line)) }
+
+// What the operator wants a scan to say instead. A field that's none stays as it is.
+pub data Correction { place: Name? = none, event: Event? = none, time: time.Timestamp? = none }
+pub Correction is Json
+
+// The result has the identifier that it would have had as input.
+pub fn Scan.corrected(self, correction: Correction) -> Scan {
+  claim result.parcel == @parcel
+  claim result.place == (correction.place else @place)
+  claim result.event == (correction.event else @event)
+  claim result.time == (correction.time else @time)
+
+  identify(Reading {
+    parcel: @parcel,
+    event: correction.event else @event,
+    place: correction.place else @place,
+    time: correction.time else @time,
+  })
+}
+
+fn identify(take reading: Reading) -> Scan {
   id = codec.hex(sha256.sha256(json.encode(reading))[..id_bytes])
   Reading { parcel, event, place, time: scanned_at } = reading
   Scan { id, parcel, event, place, time: scanned_at }

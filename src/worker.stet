@@ -364,7 +364,7 @@ fn Worker.carry_out(edit self, parcel: Str, request: Request) {
     scan: lane.scans[0],
     reason: rejection.reason,
     at: Clock.now(),
-    corrected: none,
+    corrected: request.replacement(lane.scans[0]),
   }
 
   @dispatcher.withdraw(withdrawal, Clock.monotonic())
@@ -422,7 +422,11 @@ fn Worker.save(edit self) {
 
 // This waits for the save, so that the log never tells of a withdrawal that a kill then undoes.
 fn announce(withdrawal: Withdrawal) {
-  Log.line("dropped {withdrawal.scan.parcel}: scan {withdrawal.scan.id}")
+  scan = withdrawal.scan
+  match withdrawal.corrected {
+    none => Log.line("dropped {scan.parcel}: scan {scan.id}")
+    some(corrected) => Log.line("corrected {scan.parcel}: scan {scan.id} is now {corrected.id}")
+  }
 }
 
 fn Worker.summary(self) -> Summary {
