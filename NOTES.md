@@ -34,9 +34,14 @@ None.
   but isn't a skipped line. Only a correction that gives that very scan brings it back.
 - A request of any kind replaces one that's still waiting for that parcel. It applies once, and only
   to the parking that it was made for, even across a kill.
+- A request that the worker has taken up can't be replaced. A command waits until the worker has
+  saved it, even while the disk is full, and then finds that the parcel isn't parked. Commands also
+  wait for each other, and a worker doesn't end by itself while one keeps it from the requests.
+- A request that can't be read is logged and left, and `status` says so. A new one replaces it.
 - `--at` and `--reason` choose among the parcels that are parked at that moment, by exactly the
   rejected scan's place and its latest reason. They're printed in the order of `status`.
-- The worker logs `dropped PARCEL: scan ID` or `corrected PARCEL: scan ID is now ID`.
+- The worker logs `dropped PARCEL: scan ID` or `corrected PARCEL: scan ID is now ID` once
+  that's saved, and `ignored PARCEL: scan ID was withdrawn` for a copy that's fed in.
 - Rejections of a scan add up across outages and restarts. A release starts the count again.
 - A rejection needn't have a `reason`, but if that's there and isn't text, the answer is an outage.
 - Retry waits aren't saved, so each start tries every parcel that isn't parked at once.

@@ -119,11 +119,16 @@ pub fn ask(folder: Path, choice: Choice, request: Request) {
     }
   }
 
-  // A print can block or end the program, so none comes before a request.
+  // A print can block or end the program, so none comes before a request, except that a long wait
+  // for the lock is logged.
   claim never uses Console except [confirm]
   claim never uses Stdout except [confirm]
-  claim never uses Log except [confirm]
+  claim never uses Log except [confirm, requests.lock]
   claim before requests.save(_, _, _) { confirm never called }
+
+  lock = requests.lock(folder) catch io.Error { reason: :missing, .. } {
+    fail NoJournal { folder: folder.display() }
+  }
 
   saved = load(folder)
   parcels = choice.parcels(saved)
@@ -137,11 +142,13 @@ pub fn ask(folder: Path, choice: Choice, request: Request) {
 
   for at, name in names {
     requests.save(folder, name, request) catch e {
+      _ = take lock
       confirm(parcels[..at], request)
       fail e
     }
   }
 
+  _ = take lock  // Output that nobody reads mustn't hold up the worker.
   confirm(parcels, request)
 }
 

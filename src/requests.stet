@@ -40,6 +40,11 @@ fn is_request_name(name: Str) -> Bool {
   scans.is_id(id) and time?.to_int() is not none
 }
 
+// A command holds this from reading the journal to its last request, and the worker from reading
+// requests until it has saved what they did. Otherwise a command could report that it had replaced
+// a drop that the worker was already carrying out.
+pub fn lock(folder: Path, wait: Duration = forever) -> io.Lock { io.lock("{folder}/", wait) }
+
 // A release is an empty file, as it was before there were other kinds. So the save has to be
 // durable, or a power cut could turn any request into a release.
 pub fn save(folder: Path, name: Str, request: Request) {

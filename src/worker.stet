@@ -18,6 +18,7 @@ import ./withdrawals { Withdrawal }
 
 const chunk_bytes = 64 << 10
 const request_check_interval = 1s
+const lock_retry_interval = 50ms
 const longest_rest = 250ms
 
 // This wait mustn't grow. A journal that needs repair skips up to 32 tries between its attempts.
@@ -55,6 +56,8 @@ type Worker {
   intake: Intake,
   delivered: Int = 0,
   next_request_check: MonotonicTime = MonotonicTime.distant_past(),
+  is_locked_out: Bool = false,    // whether a command kept it from its last check for requests
+  request_lock: io.Lock? = none,  // held until the requests that were taken have been saved
   outages: OutageLog = OutageLog.new(),
 }
   claim identical(@journal.saved, @dispatcher.saved)
@@ -160,8 +163,9 @@ fn Worker.work(edit self) {
   while not is_stopping() {
     handled = @take_requests()
     if not @save_when_possible() { return }
+    @request_lock = none
     @remove_requests(handled)
-    if @intake.state is not :open and @dispatcher.is_idle() { return }
+    if @intake.state is not :open and not @is_locked_out and @dispatcher.is_idle() { return }
 
     @start_calls()
     @take_input(@wait_for_news())
@@ -327,12 +331,25 @@ fn Worker.take_requests(edit self) -> Set<Text> {
   now = Clock.monotonic()
   if now < @next_request_check { return Set() }
   @next_request_check = now + request_check_interval
+  @is_locked_out = false
+  lock = requests.lock(@folder, wait: 0s) catch e {
+    @is_locked_out = e.reason is :busy
+    if @is_locked_out {
+      @next_request_check = now + lock_retry_interval
+    } else {
+      @put_off_requests(e)
+    }
+
+    return Set()
+  }
+
   var names = requests.waiting(@folder) catch e {
     @put_off_requests(e)
     return Set()
   }
 
   if names.is_empty() { return names }
+  @request_lock = lock
   requested = @dispatcher.backlog.lanes.filter_map((parcel, lane) => {
     requests.find(lane, names).map(name => (copy parcel, copy name))
   })
