@@ -501,3 +501,40 @@ test "operators can drop, correct and look while the worker is busy" {
     expect Peers.delivered.sorted() == ["p2", "p3", "q1", "q2", "r1"] and history().size == 2
   })
 }
+
+// ## Failures of the machine
+
+test "whatever fails, a withdrawal is made once, and is in the history before its parcel goes on" {
+  at_depot(() => {
+    park(lines("P", "1 p2 1") + lines("Q", "1 q2"), "1")
+    Peers.reasons.clear()
+    expect command("drop P").exit_code == 0 and command("correct --place q1 Q").exit_code == 0
+    simulate(() => {
+      process = start_worker()
+      process.close_input()
+      if process.wait_for_exit(1m) is none { process.signal(:term) }
+      expect process.wait_for_exit(10m) is not none
+    })
+
+    power_loss()
+    withdrawn = history().map(line => line.scan.parcel.lower_ascii())
+    expect Peers.delivered.all(place => withdrawn.has(place[..1]))
+
+    expect forward(lines("P", "1") + lines("Q", "1")).exit_code == 0
+    expect history().map(line => copy line.scan.parcel).sorted() == ["P", "Q"]
+    expect Set.of(Peers.delivered.filter(place => place != "p2")).keys() == ["q1", "q2"]
+    expect Peers.delivered.has("p2")
+  })
+}
+
+test "whatever fails, a correction replaces a drop whole or not at all, and lasts if it's confirmed" {
+  at_depot(() => {
+    park(lines("P", "1 2"), "1")
+    Peers.reasons.clear()
+    expect command("drop P").exit_code == 0
+    is_confirmed = simulate(() => command("correct --place 9 P")).exit_code == 0
+    power_loss()
+    expect forward().exit_code == 0
+    expect delivered() == "9 2" or (delivered() == "2" and not is_confirmed)
+  })
+}
