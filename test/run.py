@@ -99,7 +99,7 @@ def a_parked_parcel_waits_for_its_release():
 def a_release_requests_every_parcel_whatever_becomes_of_its_output():
     # The names are long, so that a hundred lines of output overfill a pipe.
     parcels = [f"R{n}".ljust(900, "x") for n in range(400)]
-    service.closed_places.add("nowhere")
+    service.closed_places["nowhere"] = "unknown place"
     worker = start("output", "".join(line(p, "nowhere") for p in parcels), stderr=subprocess.DEVNULL)
     worker.stdin.close()
     assert worker.wait(120) == 3
@@ -148,7 +148,7 @@ def a_large_backlog_outlasts_an_outage_and_a_kill():
 
 def status_is_right_while_the_worker_compacts():
     # A hundred scans stay, while enough large ones pass through for several compactions.
-    service.closed_places.add("nowhere")
+    service.closed_places["nowhere"] = "unknown place"
     worker = start("busy", line("B", "nowhere") + "".join(line("B", f"{n}") for n in range(99)))
     wait_for(lambda: places("B"))
     wait_for(lambda: "parked B" in command("status", "--state", "busy"))

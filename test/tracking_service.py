@@ -15,7 +15,7 @@ class Service(http.server.ThreadingHTTPServer):
         super().__init__(("127.0.0.1", port), Handler)
         self.calls = []  # every scan that arrived, with repeats
         self.recorded = {}  # the accepted scans by id, in order
-        self.closed_places = {"nowhere"}  # a scan from one of these is rejected
+        self.closed_places = {"nowhere": "unknown place"}  # why a scan from each is rejected
         self.broken_places = set()  # a scan from one of these gets a 500
         self.answering = threading.Event()  # while this is clear, answers are held back
         self.answering.set()
@@ -37,8 +37,8 @@ class Handler(http.server.BaseHTTPRequestHandler):
         self.server.calls.append(scan)
         if scan["place"] in self.server.broken_places:
             return self.reply(500, {})
-        if scan["place"] in self.server.closed_places:
-            return self.reply(422, {"rejected": scan["id"], "reason": "unknown place"})
+        if reason := self.server.closed_places.get(scan["place"]):
+            return self.reply(422, {"rejected": scan["id"], "reason": reason})
         self.server.recorded.setdefault(scan["id"], scan)
         self.reply(200, {"accepted": scan["id"]})
 
