@@ -3,7 +3,7 @@
 // as it reads its journal back.
 import bytes { Bytes }
 import ./scans { Scan }
-import ./withdrawals { History, Withdrawal, stays_withdrawn }
+import ./withdrawals { History, Withdrawal, of_parcel, stays_withdrawn }
 
 // A parcel is parked once the service has rejected its first scan this many times.
 pub const max_rejections = 3
@@ -64,7 +64,7 @@ pub spec data Held {
 }
 
 pub spec fn Backlog.held(self, parcel: Str) -> Held {
-  history = Held { withdrawals: @history.of_parcel(parcel) }
+  history = Held { withdrawals: of_parcel(@history.entries, parcel) }
   lane = @lanes.get(parcel) else return history
   Held { ..history, scans: lane.scans.items(), rejections: lane.rejections }
 }
@@ -188,9 +188,7 @@ pub fn Backlog.apply(edit self, change: Change) -> Bool {
     :withdrawn(withdrawal) => {
       edit lane = @lanes.get(withdrawal.scan.parcel) else return false
       if not lane.is_parked() or lane.scans[0] != withdrawal.scan { return false }
-      lane.scans.retain(scan => scan != withdrawal.scan)
-      if withdrawal.corrected is some(corrected) { lane.scans.push_front(corrected) }
-      lane.rejections.clear()
+      lane.withdraw(withdrawal)
       if lane.scans.is_empty() { @lanes.swap_remove(withdrawal.scan.parcel) }
       @history.add(withdrawal)
     }
@@ -201,6 +199,17 @@ pub fn Backlog.apply(edit self, change: Change) -> Bool {
   }
 
   true
+}
+
+fn Lane.withdraw(edit self, withdrawal: Withdrawal) {
+  claim @scans.items() == left_after(withdrawal, old @scans.items()) and @rejections.is_empty()
+  claim every scan in @scans.items() {
+    withdrawal.corrected == scan or (scan != withdrawal.scan and (old @scans).items().has(scan))
+  }
+
+  @scans.retain(scan => scan != withdrawal.scan)
+  if withdrawal.corrected is some(corrected) { @scans.push_front(corrected) }
+  @rejections.clear()
 }
 
 pub fn Backlog.is_parked(self, parcel: Str) -> Bool {
@@ -220,34 +229,55 @@ pub fn Backlog.rebuild(self, emit: fn(Change)) -> ignorable ProofOnly<List<Chang
   claim every parcel: Text { replayed(Held {}, result, parcel) == @held(parcel) }
 
   var passed: ProofOnly<List<Change>> = proof_only([])
-  for withdrawal in @history.entries { pass_on(:remembered(withdrawal), emit, edit passed) }
+  for at, withdrawal in @history.entries {
+    invariant every parcel: Text {
+      replayed(Held {}, passed, parcel)
+        == Held { withdrawals: of_parcel(@history.entries[..at], parcel) }
+    }
+
+    pass_on(:remembered(withdrawal), emit, edit passed)
+  }
 
   for parcel, lane in @lanes {
     invariant every other: Text {
-      replayed(Held {}, passed, other) == if _rest.has(other) { Held {} } else { @held(other) }
+      replayed(Held {}, passed, other)
+        == if _rest.has(other) {
+          Held { withdrawals: of_parcel(@history.entries, other) }
+        } else {
+          @held(other)
+        }
     }
 
-    lane.rebuild(parcel, emit, edit passed)
+    lane.rebuild(parcel, @history, emit, edit passed)
   }
 
   passed
 }
 
-fn Lane.rebuild(self, parcel: Text, emit: fn(Change), edit passed: ProofOnly<List<Change>>) {
-  proved require @scans.size > 0 and every scan in @scans.items() { scan.parcel == parcel }
-  proved require replayed(Held {}, passed, parcel) == Held {}
-  claim replayed(Held {}, passed, parcel) == Held { scans: @scans.items(), rejections: @rejections }
+fn Lane.rebuild(
+  self,
+  parcel: Text,
+  history: History,
+  emit: fn(Change),
+  edit passed: ProofOnly<List<Change>>,
+) {
+  spec start = Held { withdrawals: of_parcel(history.entries, parcel) }
+  proved require @scans.size > 0
+    and every scan in @scans.items() { scan.parcel == parcel and not history.is_withdrawn(scan) }
+  proved require replayed(Held {}, passed, parcel) == start
+  claim replayed(Held {}, passed, parcel)
+    == Held { ..start, scans: @scans.items(), rejections: @rejections }
   claim leaves_others(parcel, old passed, passed)
 
   for at, scan in @scans {
-    invariant replayed(Held {}, passed, parcel) == Held { scans: @scans.items()[..at] }
+    invariant replayed(Held {}, passed, parcel) == Held { ..start, scans: @scans.items()[..at] }
 
     pass_on(:added(scan), emit, edit passed)
   }
 
   for at, rejection in @rejections {
     invariant replayed(Held {}, passed, parcel)
-      == Held { scans: @scans.items(), rejections: @rejections[..at] }
+      == Held { ..start, scans: @scans.items(), rejections: @rejections[..at] }
 
     pass_on(:rejected(parcel, rejection), emit, edit passed)
   }

@@ -14,6 +14,16 @@ pub Filter is cli.Cli { place as "--at PLACE", reason as "--reason TEXT" }
 
 // The parked parcels that match, in order of their names.
 pub fn Filter.parcels(self, saved: Backlog) -> List<Text> {
+  claim every parcel: Text {
+    result.has(parcel)
+      == (saved.lanes.get(parcel) is some(lane)
+        and lane.is_parked()
+        and (if @place is some(place) { lane.scans[0].place == place })
+        and (if @reason is some(reason) {
+          lane.rejections[lane.rejections.size - 1].reason == reason
+        }))
+  }
+
   saved.lanes.keys().filter(parcel => @matches(saved.lanes[parcel])).sorted()
 }
 

@@ -11,7 +11,7 @@ pub type History {
   withdrawn: Set<Scan> = Set(),
 }
   claim every scan: Scan {
-    @withdrawn.has(scan) == stays_withdrawn(@of_parcel(scan.parcel), scan)
+    @withdrawn.has(scan) == stays_withdrawn(of_parcel(@entries, scan.parcel), scan)
   }
 
 // Whether one of these withdrew the scan, and no correction has brought it back since.
@@ -21,8 +21,8 @@ pub spec fn stays_withdrawn(entries: [Withdrawal], scan: Scan) -> Bool {
   latest.scan == scan or stays_withdrawn(entries[..entries.size - 1], scan)
 }
 
-pub spec fn History.of_parcel(self, parcel: Str) -> [Withdrawal] {
-  @entries.filter(entry => entry.scan.parcel == parcel)
+pub spec fn of_parcel(entries: [Withdrawal], parcel: Str) -> [Withdrawal] {
+  entries.filter(entry => entry.scan.parcel == parcel)
 }
 
 pub fn History.new() -> History { History {} }
@@ -30,6 +30,15 @@ pub fn History.new() -> History { History {} }
 pub fn History.is_withdrawn(self, scan: Scan) -> Bool { @withdrawn.has(scan) }
 
 pub fn History.add(edit self, withdrawal: Withdrawal) {
+  claim @entries == old @entries + [withdrawal]
+
+  // A scan stays withdrawn until a correction gives that very scan again.
+  claim every scan: Scan {
+    @is_withdrawn(scan)
+      == (withdrawal.corrected != scan
+        and (withdrawal.scan == scan or (old self).is_withdrawn(scan)))
+  }
+
   @withdrawn.add(withdrawal.scan)
   if withdrawal.corrected is some(corrected) { @withdrawn.swap_remove(corrected) }
   @entries.push(withdrawal)

@@ -369,6 +369,19 @@ fn Worker.take_requests(edit self) -> Set<Text> {
 
 fn Worker.carry_out(edit self, parcel: Str, request: Request) {
   require @dispatcher.backlog.is_parked(parcel)
+  claim before Dispatcher.release(_, released, _) { request is :release and released == parcel }
+
+  // What's withdrawn is this parcel's rejected scan, and it's replaced just as the request says.
+  claim before Dispatcher.withdraw(dispatcher, made, _) {
+    dispatcher.backlog.lanes.get(parcel) is some(parked)
+      and made.scan == parked.scans[0]
+      and parked.rejections.last()?.reason == made.reason
+      and match request {
+        :release => false
+        :drop => made.corrected is none
+        :correct(correction) => made.corrected == made.scan.corrected(correction)
+      }
+  }
 
   if request is :release {
     @dispatcher.release(parcel, Clock.monotonic())
