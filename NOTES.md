@@ -73,6 +73,8 @@ None.
   second. It carries on within about half a minute of the disk working again. If it's stopped
   first, it prints the unsaved scans on standard output, as input for the next start, and ends by
   the signal and not with 0.
+- A worker that starts on a full disk after a power cut, or a kill during a save, pauses in the same
+  way even with nothing to save, if `history` isn't empty.
 - Only one worker can use a state folder at a time, and none starts on a damaged journal, unless
   the damage could be a save that was cut short. So a journal that has lost its end needn't be
   refused, and the worker may start without those scans.

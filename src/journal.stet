@@ -46,6 +46,16 @@ pub fn Journal.save(edit self, changes: [Change], after: Backlog) {
   @log.checkpoint_if_due(put => after.rebuild(change => put(record_of([change]))))
 }
 
+// Fails unless the records that were replayed would survive a power cut. After a kill during a
+// save, that takes a copy of the log, which a full disk prevents.
+pub fn Journal.secure(edit self) {
+  claim identical(@saved, old @saved)
+
+  if not @log.repair() {
+    fail error.other("the journal couldn't be copied at startup")
+  }
+}
+
 fn record_of(changes: [Change]) -> List<u8> {
   claim bytes.spells(result, Record { changes })
 

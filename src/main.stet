@@ -33,6 +33,7 @@ claim never uses files except [
   half_line.withdraw,
   journal.open,
   journal.Journal.save,
+  journal.Journal.secure,
   requests.lock,
   requests.save,
   requests.remove,

@@ -7,7 +7,8 @@ import tasks
 import time
 import server/scenarios {
   CommandResult, FakeResponse, HostProcess, PeerRequest, Peers, check_concurrent, main_host,
-  power_loss, set_disk_fault, peer_address, read_file, run_command, start_command, wait, write_file,
+  power_loss, set_disk_fault, set_peer, peer_address, read_file, run_command, start_command, wait,
+  write_file,
 }
 import ./main as program
 import ./scans
@@ -536,5 +537,28 @@ test "whatever fails, a correction replaces a drop whole or not at all, and last
     power_loss()
     expect forward().exit_code == 0
     expect delivered() == "9 2" or (delivered() == "2" and not is_confirmed)
+  })
+}
+
+// The power cut loses the journal's mark of its last sync. So to the next worker it looks like a
+// kill in the middle of saving the withdrawal.
+test "on a full disk, nothing goes out on the strength of a withdrawal that may not be synced" {
+  at_depot(() => {
+    park(lines("P", "1 2"), "1")
+    expect command("correct --place 9 P").exit_code == 0
+    set_peer("tracking", :down)
+    _ = start_worker()
+    wait(1s)
+    power_loss()
+
+    set_peer("tracking", :ok)
+    set_disk_fault(:full)
+    second = start_worker()
+    second.close_input()
+    wait(each(10s, 9m))
+    expect delivered() == "" and second.stderr().count("can't save") == 1
+
+    set_disk_fault(:ok)
+    expect second.wait_for_exit(40s) == 0 and delivered() == "9 2" and history().size == 1
   })
 }

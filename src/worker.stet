@@ -423,7 +423,14 @@ fn Worker.save_when_possible(edit self) -> Bool {
 
   var is_paused = false
   loop {
-    @save() catch e {
+    {
+      @save()
+
+      // Nothing may go out on the strength of a withdrawal that a power cut could undo.
+      if not @dispatcher.backlog.history.entries.is_empty() {
+        tasks.uncanceled(forever, () => @journal.secure())
+      }
+    } catch e {
       if not is_paused { Log.line("can't save, so forwarding is paused: {e}") }
       is_paused = true
       if tasks.sleep(save_retry_interval) is :woke { continue }
