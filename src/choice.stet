@@ -34,6 +34,9 @@ fn Filter.matches(self, lane: Lane) -> Bool {
 }
 
 pub fn Choice.parcels(self, saved: Backlog) -> List<Text> {
+  claim if self is :named(given) { result == given }
+  claim if self is :matching(wanted) { result == wanted.parcels(saved) }
+
   match self {
     :named(parcels) => parcels
     :matching(filter) => filter.parcels(saved)

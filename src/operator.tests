@@ -528,7 +528,7 @@ test "whatever fails, a withdrawal is made once, and is in the history before it
   })
 }
 
-test "whatever fails, a correction replaces a drop whole or not at all, and lasts if it's confirmed" {
+test "whatever fails, a correction replaces a drop whole or not at all, and a confirmed one lasts" {
   at_depot(() => {
     park(lines("P", "1 2"), "1")
     Peers.reasons.clear()
