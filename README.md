@@ -15,14 +15,15 @@ out/forwarder run --state data --url http://127.0.0.1:8080 <<'END'
 {"parcel":"P2","event":"sorting","place":"belt 1","time":"2027-01-06T08:02:00Z"}
 {"parcel":"P1","event":"departure","place":"gate 9","time":"2027-01-06T08:30:00Z"}
 END
-out/forwarder status --state data       # P1 was delivered. P2 is parked, holding 2 scans.
-out/forwarder release --state data P2   # A running worker acts on this, or else the next start does.
+out/forwarder status --state data   # P1 was delivered. P2 is parked, holding 2 scans.
+out/forwarder correct --state data --place "dock 3" P2
+out/forwarder run --state data --url http://127.0.0.1:8080 </dev/null   # P2 is delivered.
+out/forwarder history --state data
 kill $!
 ```
 
 Each line of input is one scan. `event` is `arrival`, `sorting` or `departure`, and `time` is in
-RFC 3339. `--senders N` sets how many calls may be in flight, which is 8 by default. If a parked parcel's
-name is hard to type, give `release` the identifier of its rejected scan, which `status` prints.
+RFC 3339. `--senders N` sets how many calls may be in flight, which is 8 by default.
 
 `run` stops at SIGTERM, SIGINT or SIGHUP, or once its input has ended and all that's left is parked.
 Each scan is saved as it's read, so a kill or a power cut only loses input that the worker was
@@ -35,9 +36,40 @@ can lose scans with no error.**
 | Exit code | Meaning |
 |-|-|
 | 0 | Done, or stopped by a signal with everything saved |
-| 1 | The state folder or the input can't be used, or a parcel to release isn't parked |
+| 1 | The state folder or the input can't be used, a named parcel isn't parked, none was chosen, or a correction would change nothing |
 | 2 | A bad option |
 | 3 | The input ended, but a parcel is parked or a line wasn't a scan |
+
+## Parked parcels
+`status` lists each parked parcel, with its rejected scan and the latest reason. Three commands
+request what's to happen to it. A running worker acts on a request, or else the next start does.
+
+| Command | What the worker does |
+|-|-|
+| `release` | Sends the rejected scan again |
+| `drop` | *Withdraws* the rejected scan, and sends the later ones |
+| `correct`, with one or more of `--place`, `--event` and `--time` | Withdraws it, and sends a corrected scan with its own identifier, and then the later ones |
+
+Each takes parcels by name, or by the identifier of the rejected scan, which `status` prints. In
+place of those, `--at PLACE`, `--reason TEXT` or both choose the parked parcels whose rejected scan
+has exactly that place and latest reason. `status` takes them too, as a preview. Only `release` has
+`--all`.
+
+```sh
+out/forwarder status --state data --at belt7
+out/forwarder correct --state data --at belt7 --place "belt 7"
+```
+
+A request replaces one that's still waiting for that parcel, but **a drop that's been carried out
+can't be undone.** Copies of a withdrawn scan are ignored for good, even if they're fed in again,
+unless a correction gives that very scan.
+
+`history` prints every withdrawal that has been carried out, oldest first, one JSON object to a
+line. It has `action` ("dropped" or "corrected"), `at`, the latest rejection's `reason`, the `scan`
+that was sent and, for a correction, the new one in `to`.
+
+When you upgrade from a version without `drop` and `correct`, restart the worker before you use
+them. An older worker takes any request for a release, and can't open a folder with a withdrawal.
 
 ## The tracking service
 The worker sends `POST URL/scans`. The body is the scan with an `id` added, which is also in the
@@ -65,30 +97,44 @@ are acknowledged, the log names it once, as `failing PARCEL: scan ID: REASON`.
 Order and parking (src/dispatch.stet, src/backlog.stet):
 - The scheduler only hands out a parcel's oldest unacknowledged scan, and never while that parcel
   has a call in flight or is parked.
-- Scans join their parcel's queue at the back. One only leaves from the front, unchanged, when its
-  call is acknowledged. An answer or a release for one parcel changes no other's scans.
+- Scans join their parcel's queue at the back. Unless it's withdrawn, one only leaves from the
+  front, unchanged, when its call is acknowledged. An answer, a release or a withdrawal for one
+  parcel changes no other's scans.
 - An outage leaves the backlog as it was, so only rejections can park a parcel. An answer counts as
   an acknowledgment or a rejection exactly when the table above says so (src/tracking.stet).
-- A parked parcel stays parked until it's released. The worker only releases one whose request it
-  has just found, and only the `release` command makes a request, for a parcel that it was given.
-  That no two parkings share a request's name, and that every parked parcel can be released, are
-  only tested.
-- `release` makes no request unless it has found one for each parcel that it was given. It prints
-  nothing until after its last request, and only succeeds if it made them all (src/operator.stet).
-  Finding the right request for each parcel is only tested.
+- A parked parcel stays parked until it's released or its rejected scan is withdrawn.
+
+Requests and withdrawals (src/operator.stet, src/choice.stet, src/worker.stet, src/backlog.stet):
+- Only `release`, `drop` and `correct` make requests, each of its own kind, and for parcels that it
+  was given or that its options chose. `--at` and `--reason` choose exactly the parked parcels that
+  match. That `correct` passes on the values that were typed is only tested.
+- A command makes no request unless it has found one for each parcel, and no correction if a scan
+  would stay the same. It only succeeds if it made them all. It prints nothing until after its last
+  request, except to log a long wait for its turn. Finding the right request for each parcel is only
+  tested.
+- The worker only releases a parcel, or withdraws a scan, as a request that it has just read for
+  that parking says. That a request reads back as it was made, that it replaces a waiting one, that
+  no two parkings share a request's name, and that every parked parcel can be released, are only
+  tested.
+- A withdrawal is of a parked parcel's rejected scan. It takes out every copy of that scan and
+  nothing else, and puts any corrected scan at the front with no rejections. That scan differs only
+  as the request says. Its identifier is only tested.
+- Each withdrawal joins the history once, as it's carried out, and nothing leaves the history.
+- A scan is withdrawn from then until a correction gives that very scan. Meanwhile it isn't held,
+  and the scheduler never hands it out.
 
 Taking turns (src/dispatch.stet, src/turn_queue.stet, src/worker.stet):
 - Every parcel that has scans and isn't parked is either in flight or has a turn to come. The
-  scheduler hands out a scan whenever a turn is due and there's room for its call, and of those turns
-  it takes the one that has been due for longest.
+  scheduler hands out a scan whenever a turn is due and there's room for its call, and of those
+  turns it takes the one that has been due for longest.
 - With two or more senders, it never has more calls in flight for failing scans than half of the
   senders. Any other scan only needs a free sender. A scan counts as failing exactly when its last
   call in this run ended in an outage. That the senders' rests between failing scans delay no other
   scan is only tested.
-- A parcel's first scan, the scan after an acknowledgment, a released parcel and, at a start, every
-  parcel that isn't parked are due at once. A retry is due within a minute. Nothing that happens to
-  one parcel puts off another's turn. That the worker tells the scheduler the right time, and wakes
-  when a turn is due, is only tested.
+- A parcel's first scan, the scan after an acknowledgment or a withdrawal, a released parcel and, at
+  a start, every parcel that isn't parked are due at once. A retry is due within a minute. Nothing
+  that happens to one parcel puts off another's turn. That the worker tells the scheduler the right
+  time, and wakes when a turn is due, is only tested.
 - Nothing is proved of how long a due turn waits for a sender. That each failing scan gets its turn
   in the end is only tested.
 - Unless it's stopped, the worker goes on until its input is over and all that's left is parked.
@@ -99,14 +145,16 @@ Sending (src/worker.stet, src/tracking.stet):
   That every scan and answer gets through the queues is only tested.
 
 Saving (src/worker.stet, src/journal.stet, src/backlog.stet):
-- Every scan that the input's reader returns joins the changes to save, in order. A shutdown stops
-  reading and takes the waiting answers before its last save.
+- Every scan that the input's reader returns joins the changes to save, in order, unless it's
+  withdrawn. A shutdown stops reading and takes the waiting answers before its last save.
 - Before a scan is handed out, and before a shutdown succeeds, every change has been appended to the
   journal without an error. Those changes lead from the backlog that the worker started with to the
-  one in memory, with the same scans, identifiers and rejections, in the same order.
+  one in memory, with the same scans, identifiers, rejections and withdrawals, in the same order for
+  each parcel. So a withdrawal is saved before anything more goes out.
 - A record reads back as it was written, and replaying it has the effect that its changes had. One
   that can't be decoded or doesn't fit is refused.
-- A compaction lists changes that build the same backlog from an empty one.
+- A compaction lists changes that build the same backlog from an empty one, with each parcel's
+  withdrawals. That it keeps the order between different parcels' withdrawals is only tested.
 - A shutdown only succeeds once it has passed the reader's unfinished line on to be saved. Saving
   that line, and joining it to its other half, are only tested.
 - These proofs stop at Stet's server/wal. That each listed change is written to it, and that a start
@@ -122,12 +170,17 @@ That they leave other people's files alone is only tested.
 have room. If one failed, the worker would panic, and the next start would resume from the journal.
 
 **Only tested,** besides what's named above: reading scans and making their identifiers, how the
-waits grow, the 10 s limit, signals, `status`, the log, and printing the scans that can't be saved.
+waits grow, the 10 s limit, signals, what `status` and `history` print, the log, and printing the
+scans that can't be saved.
 - src/main.tests runs the whole program against a fake service, with simulated outages, kills, power
   cuts and failing disks.
+- src/operator.tests does the same for `drop`, `correct` and `history`. It also races a command with
+  the worker, and with another command, at each file operation.
 - src/journal.tests aims those machine faults at a compaction, and compacts under a reader at each
   of its file operations. It uses a small program in place of the worker, which only compacts after
   4 MiB.
 - test/run.py runs the built program with real signals, compactions, a save that fails, a pipe that
   outlives a worker, a release whose output is lost and a backlog of 40,000 scans.
+- test/corrections.py corrects 2,000 parcels, kills the worker twice, and compares `history` after
+  100,000 more scans.
 - slow/failing_parcels.py, which is run by hand, gives it 2,000 parcels that always get a 500.
