@@ -1,7 +1,9 @@
 # Notes
 
 ## Open questions
-None.
+- Should `--rename` ever bring back a withdrawn scan? The ticket has every scan that's read at OLD
+  sent, but doesn't name rule 10, and a drop can't be undone. So for now a scan is ignored if it's
+  withdrawn either as it was read or as it's renamed.
 
 ## Rules that must always hold
 1. A scan never goes out before its parcel's earlier scans, other than withdrawn ones, have been
@@ -20,6 +22,9 @@ None.
 9. Only a parked parcel's rejected scan is ever withdrawn, and only as the operator asked. Each
    withdrawal is in `history` once, for good, before anything more of that parcel goes out.
 10. A scan never goes out while it's withdrawn.
+11. A rename changes only a scan's place and identifier, and never its position among its parcel's
+    scans.
+12. A scan whose place isn't the OLD of a `--rename` is kept and sent as it was read.
 
 ## Other rules that a user would notice
 - A parcel's scans go in the order that they came in, whatever their times.
@@ -32,6 +37,10 @@ None.
   had as input. `correct` requests nothing if any parcel's scan would stay the same.
 - Other copies of a withdrawn scan, held or fed in later, are ignored. One that's fed in is logged,
   but isn't a skipped line. Only a correction that gives that very scan brings it back.
+- A scan that's withdrawn as it was read is ignored, and isn't renamed. One that's renamed into a
+  withdrawn scan is ignored too, and logged with its new identifier.
+- A line that a stop cut in two is renamed as the run that finishes it says. A correction's place is
+  never renamed, even if it's an OLD. Unsaved scans that a stop prints have their new places.
 - A request of any kind replaces one that's still waiting for that parcel. It applies once, and only
   to the parking that it was made for, even across a kill.
 - A request that the worker has taken up can't be replaced. A command waits until the worker has
