@@ -1,9 +1,10 @@
-// forwarder run --state FOLDER --url URL [--senders N]
+// forwarder run --state FOLDER --url URL [--senders N] [--rename OLD=NEW]...
 // forwarder status --state FOLDER [FILTER]
 // forwarder release --state FOLDER (PARCEL... | FILTER | --all)
 // forwarder drop --state FOLDER (PARCEL... | FILTER)
-// forwarder correct --state FOLDER (PARCEL... | FILTER) [--place PLACE] [--event EVENT] [--time
-// TIME] forwarder history --state FOLDER
+// forwarder correct --state FOLDER (PARCEL... | FILTER)
+//   [--place PLACE] [--event EVENT] [--time TIME]
+// forwarder history --state FOLDER
 //
 // A FILTER is --at PLACE, --reason TEXT or both.
 //
@@ -18,6 +19,7 @@ import ./choice { Choice, Filter }
 import ./half_line
 import ./journal
 import ./operator
+import ./renames { Renames }
 import ./requests { Request }
 import ./scans { Correction, Event, Name }
 import ./tracking
@@ -57,8 +59,9 @@ type Command =
   | history  // print every withdrawal, oldest first, one JSON object to a line
 
 data Run {
-  url: cli.Setting,      // the tracking service's address
-  senders: Senders = 8,  // how many calls may be in flight at once
+  url: cli.Setting,            // the tracking service's address
+  senders: Senders = 8,        // how many calls may be in flight at once
+  rename: List<(Text, Text)>,  // give the place NEW to each scan that's read with the place OLD
 }
 
 data Release {
@@ -72,7 +75,7 @@ data Correct {
 }
 
 Options is cli.Cli { state as "--state FOLDER", command as "COMMAND" }
-Run is cli.Cli { url as "--url URL" }
+Run is cli.Cli { url as "--url URL", rename as "--rename OLD=NEW" }
 
 Correct is cli.Cli {
   place as "--place PLACE", event as "--event", time as "--time TIME"
@@ -90,8 +93,9 @@ const needs_attention: u8 = 3
 fn run(folder: Path, options: Run) -> u8 {
   url = settings.parse_url(options.url.setting()) else return refuse("--url isn't an HTTP address")
   service = tracking.at(url) catch e { return refuse("--url can't be used: {e}") }
+  renames = options.renames() catch e { return cli.report(e) }
   (summary, signal) = sockets.until_signal([:term, :int, :hup], grace, () => {
-    worker.run(folder, service, options.senders)
+    worker.run(folder, service, options.senders, renames)
   })
 
   Log.line(
@@ -116,14 +120,23 @@ fn exit_code(summary: worker.Summary, was_stopped: Bool) -> u8 {
 fn invalid(message: LogLine) -> cli.Error { cli.invalid("forwarder", message) }
 fn refuse(message: LogLine) -> u8 { cli.report(invalid(message)) }
 
+// An argument needn't be UTF-8, but a line of input has to be.
+fn parse_place(label: LogLine, typed: Str) -> Name {
+  place = system.raw_name_bytes(typed).into_text() else fail invalid("{label} isn't UTF-8")
+  Name.of(place) else fail invalid("{label} can't be blank")
+}
+
+fn Run.renames(self) -> Renames {
+  pairs = @rename.map(((from, to)) => {
+    (parse_place("--rename: OLD", from), parse_place("--rename: NEW", to))
+  })
+
+  Renames.new(pairs) catch e { fail invalid("--rename: {e}") }
+}
+
 fn Correct.correction(self) -> Correction {
   var correction = Correction { event: @event, time: @time }
-  if @place is some(typed) {
-    // An argument needn't be UTF-8, but a line of input has to be.
-    place = system.raw_name_bytes(typed).into_text() else fail invalid("--place isn't UTF-8")
-    correction.place = Name.of(place) else fail invalid("--place can't be blank")
-  }
-
+  if @place is some(typed) { correction.place = parse_place("--place", typed) }
   if correction == Correction {} { fail invalid("correct needs --place, --event or --time") }
   correction
 }

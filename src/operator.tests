@@ -3,6 +3,7 @@
 import json
 import shlex
 import sim
+import system
 import tasks
 import time
 import server/scenarios {
@@ -51,7 +52,11 @@ fn lines(parcel: Str, places: Str) -> Text {
 }
 
 fn run_arguments() -> Text { "run --state state --url {peer_address("tracking")}" }
-fn forward(input: Str = "") -> CommandResult { run_command(run_arguments(), input) }
+
+fn forward(input: Str = "", options: Str = "") -> CommandResult {
+  run_command("{run_arguments()} {options}", input)
+}
+
 fn command(arguments: Str) -> CommandResult { run_command("--state state {arguments}") }
 fn status() -> Text { command("status").stdout }
 
@@ -251,9 +256,9 @@ const rejected_id = "fccd23a3b6479d96960d633c4897c15f"
 const sorting_id = "3bd8d954b73935d938d17a162311b224"
 
 // Runs a worker to its end, and returns the identifiers that it sent.
-fn sent_by_a_run(exit_code: Int, input: Str = "") -> List<Text> {
+fn sent_by_a_run(exit_code: Int, input: Str = "", options: Str = "") -> List<Text> {
   Peers.bodies.clear()
-  expect forward(input).exit_code == exit_code
+  expect forward(input, options).exit_code == exit_code
   Peers.bodies.map(body => json.decode<Scan>(body).id)
 }
 
@@ -395,6 +400,171 @@ test "history is empty after a run with no input" {
   at_depot(() => {
     expect forward().exit_code == 0 and command("history") == CommandResult {}
     expect command("drop --at belt7").exit_code == 1
+  })
+}
+
+// ## Renaming
+
+// A line of input for a scan on the day of README.md's example.
+fn line_at(clock: Str, parcel: Str, event: Str, place: Str) -> Text {
+  fields = json.object().put("parcel", parcel).put("event", event).put("place", place)
+  fields.put("time", "2027-01-06T{clock}Z").finish() + "\n"
+}
+
+test "scans are renamed as they come in, and each rename is logged once" {
+  input = line_at("08:00:00", "P1", "arrival", "dock 3")
+    + line_at("08:02:00", "P1", "sorting", "belt7")
+    + line_at("08:03:00", "P1", "sorting", "Belt7")
+    + line_at("08:30:00", "P1", "departure", "g9")
+    + List.filled_by(1000, number => lines("Q{number}", "belt7")).join("")
+  at_depot(() => {
+    result = forward(input, `--rename "belt7=belt 7" --rename g9=gate=9`)
+    sent = Peers.bodies.map(body => json.decode<Scan>(body)).filter(scan => scan.parcel == "P1")
+    expect sent.map(scan => "{scan.id} {scan.place}") == [
+      "06673feb41940880bbc12f043aaf3149 dock 3",
+      "94d4562697c60be772bbcd660c9607f6 belt 7",
+      "5bf9472aebc1cbac08e1a4dfcc15377e Belt7",
+      "b231662ebc900e0e4d82d0e793e9068c gate=9",
+    ]
+    expect Peers.delivered.size == 1004
+      and Peers.delivered.count(place => place == "belt 7") == 1001
+    expect result.stderr.lines().filter(line => line.contains("renaming"))
+      == [`renaming belt7 to "belt 7"`, `renaming g9 to "gate=9"`]
+    expect result.exit_code == 0 and history().is_empty()
+  })
+}
+
+test "a scan that's already held keeps its place" {
+  at_depot(() => {
+    park(first_parcel + second_parcel, "nowhere")
+    option = `--rename "nowhere=dock 3"`
+    expect sent_by_a_run(exit_code: 3, line_at("08:00:05", "P3", "arrival", "nowhere"), option)
+      == ["16d9a8ed643a672460e4f7255220a239"]
+    report = command("status --at nowhere").stdout
+    expect report.contains("parked P2") and report.contains("holding 2\n")
+
+    Peers.reasons.clear()
+    expect command("release P2").exit_code == 0
+    expect sent_by_a_run(exit_code: 0, "", option) == [rejected_id, sorting_id]
+  })
+}
+
+test "a renamed scan is parked and corrected under its new place" {
+  renamed_id = "8bd6bb082b1f62480538e975afa48375"
+  at_depot(() => {
+    Peers.reasons["nowhere"] = "unknown place"
+    input = line_at("08:02:00", "P1", "sorting", "belt7")
+    expect sent_by_a_run(exit_code: 3, input, "--rename belt7=nowhere")
+      == [renamed_id, renamed_id, renamed_id]
+    expect command("status --at nowhere").stdout.contains("parked P1")
+    expect not command("status --at belt7").stdout.contains("parked P1")
+
+    correction = `correct --place "gate 9" --event departure --time 2027-01-06T08:30:00Z P1`
+    expect command(correction).exit_code == 0
+    expect sent_by_a_run(exit_code: 0) == ["3b851b0ea81c401f08a9633cf63f5c5c"]
+    expect history().map(line => copy line.scan.place) == ["nowhere"]
+  })
+}
+
+test "each start renames only what it's told to, and logs only what it renames" {
+  at_depot(() => {
+    expect not forward(lines("P", "1"), "--rename 2=9").stderr.contains("renaming")
+    for parcel in ["Q", "R"] {
+      expect forward(lines(parcel, "2"), "--rename 2=9").stderr.contains("renaming 2 to 9\n")
+    }
+
+    expect forward(lines("S", "2")).exit_code == 0 and delivered() == "1 9 9 2"
+  })
+}
+
+test "a correction's place isn't renamed, and a renamed scan waits behind it" {
+  at_depot(() => {
+    park(lines("P", "1"), "1")
+    expect sent_by_a_run(exit_code: 3, lines("P", "2 3"), "--rename 2=9").is_empty()
+    expect command("correct --place 2 P").exit_code == 0
+    expect forward("", "--rename 2=9").exit_code == 0 and delivered() == "2 9 3"
+  })
+}
+
+test "a line is renamed by the run that finishes it, even as that run stops" {
+  line = lines("P", "1")
+  (cut, place) = each((line.size - 2, "second"), (line.size - 1, "first"))
+  at_depot(() => {
+    process = start_command("{run_arguments()} --rename 1=first")
+    process.type_text(line[..cut])
+    wait(1s)
+    process.signal(:term)
+    expect process.wait_for_exit(1s) == 0
+    expect forward(line[cut..], "--rename 1=second").exit_code == 0 and delivered() == place
+  })
+}
+
+test "a renamed scan that can't be saved is printed with its new place" {
+  options = each("", "--rename 1=9")
+  at_depot(() => {
+    process = start_command("{run_arguments()} --rename 1=9")
+    wait(1s)
+    set_disk_fault(:full)
+    process.type_text(lines("P", "1"))
+    wait(1s)
+    process.signal(:term)
+    expect process.wait_for_exit(1s) == 143
+
+    set_disk_fault(:ok)
+    expect sent_by_a_run(exit_code: 0, process.stdout(), options) == [id_of("P", "9")]
+  })
+}
+
+test "a rename's places aren't trimmed, and the log quotes them as status does" {
+  (from, to) =
+    each((" a ", " b "), ("a", "=b="), ("-a", "-b"), ("a,b", "c,d"), ("ä\n", "\"\u{10fe80}\""))
+  at_depot(() => {
+    Peers.reasons = Map.of([from, to], place => (copy place, "unknown place"))
+    expect forward(line_at("08:00:00", "P", "sorting", from)).exit_code == 3
+
+    // A simulated command line is escaped as a file's name is.
+    option = shlex.quote(system.decode_file_name("--rename={from}={to}"))
+    result = forward(line_at("08:00:00", "Q", "sorting", from), option)
+    expect json.decode<Scan>(Peers.bodies[3]).place == to
+
+    shown = status().lines().filter_map(line => {
+      line.strip_prefix("  sorting at ").map(rest => copy rest.cut_last(',').0)
+    })
+
+    expect result.stderr.contains("renaming {shown[0]} to {shown[1]}\n")
+  })
+}
+
+test "renames may share a new place, and need no input" {
+  at_depot(() => {
+    result = forward("", `--rename "belt7=belt 7" --rename "b7=belt 7" --rename g9=gate=9`)
+    expect result.exit_code == 0 and result.stdout == ""
+  })
+}
+
+test "a bad rename is refused before any input is read" {
+  at_depot(() => {
+    reads = Stdin.read.calls.size
+    for value in [
+      "",
+      `""`,
+      "belt7",
+      "belt7=",
+      `"belt7= "`,
+      "=belt7",
+      "=belt=7",
+      `" =belt7"`,
+      "belt7=belt7",
+      `"belt7=belt 7" --rename "belt7=belt 8"`,
+      `"belt7=belt 7" --rename "belt7=belt 7"`,
+      `b7=belt7 --rename "belt7=belt 7"`,
+    ] {
+      result = forward(lines("P", "1"), "--rename {value}")
+      expect result.exit_code == 2 and result.stdout == ""
+      expect result.stderr.lines()[0].contains("--rename")
+    }
+
+    expect Stdin.read.calls.size == reads and command("status").stderr.contains("no worker has run")
   })
 }
 

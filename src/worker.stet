@@ -11,6 +11,7 @@ import ./half_line
 import ./intake { Intake }
 import ./journal { Journal }
 import ./outages { OutageLog }
+import ./renames { Renames }
 import ./requests { Request }
 import ./scans { Scan }
 import ./tracking
@@ -54,6 +55,8 @@ type Worker {
   journal: Journal,
   dispatcher: Dispatcher,
   intake: Intake,
+  renames: Renames,
+  logged_renames: Set<Text> = Set(),  // by old place
   delivered: Int = 0,
   next_request_check: MonotonicTime = MonotonicTime.distant_past(),
   is_locked_out: Bool = false,    // whether a command kept it from its last check for requests
@@ -71,7 +74,12 @@ spec fn Worker.is_all_saved(self) -> Bool {
 
 // Forwards scans until the input has ended and all that's left is parked, or until the task is
 // canceled.
-pub fn run(folder: Path, service: tracking.Service, senders: Size) -> Summary {
+pub fn run(
+  folder: Path,
+  service: tracking.Service,
+  senders: Size,
+  take renames: Renames,
+) -> Summary {
   // It only returns after a complete shutdown, and nothing else can pass a change off as saved.
   claim if succeeds { Worker.shut_down returned _ }
   claim never uses Dispatcher.mark_saved except [Worker.save]
@@ -95,7 +103,7 @@ pub fn run(folder: Path, service: tracking.Service, senders: Size) -> Summary {
   (log, saved) = tasks.uncanceled(forever, () => journal.open(folder))
   unfinished = tasks.uncanceled(forever, () => half_line.withdraw(folder))
   dispatcher = Dispatcher.new(saved, senders, Clock.monotonic())
-  var worker = Worker { folder, journal: log, dispatcher, intake: Intake.new(unfinished) }
+  var worker = Worker { folder, journal: log, dispatcher, intake: Intake.new(unfinished), renames }
 
   with Calls = queue.Queue<Call>.new(senders),
       Answers = queue.Queue<Answer>.new(senders),
@@ -273,17 +281,27 @@ fn Worker.stop_input(edit self) {
   @add(@intake.stop())
 }
 
-fn Worker.add(edit self, arrived: [Scan]) {
-  claim has_added(arrived, old @dispatcher, @dispatcher)
+fn Worker.add(edit self, take arrived: List<Scan>) {
+  claim has_added(old arrived, old @dispatcher, @dispatcher)
 
   now = Clock.monotonic()
-  for scan in arrived {
+  for original in take arrived {
+    scan = @rename(original)
     if @dispatcher.backlog.history.is_withdrawn(scan) {
       Log.line("ignored {scan.parcel}: scan {scan.id} was withdrawn")
     } else {
       @dispatcher.add(scan, now)
     }
   }
+}
+
+fn Worker.rename(edit self, take scan: Scan) -> Scan {
+  if @renames.places.get(scan.place) is some(place) and not @logged_renames.has(scan.place) {
+    Log.line("renaming {scan.place} to {place}")
+    @logged_renames.add(scan.place)
+  }
+
+  @renames.apply(scan)
 }
 
 spec fn has_added(arrived: [Scan], before: Dispatcher, after: Dispatcher) -> Bool {
