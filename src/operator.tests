@@ -486,6 +486,19 @@ test "a correction's place isn't renamed, and a renamed scan waits behind it" {
   })
 }
 
+test "a rename doesn't bring back a withdrawn scan, whether it's from OLD or from NEW" {
+  (request, sent) = each(("drop", "2"), ("correct --place 8", "8 2"))
+  (place, option) = each(("1", "--rename 1=9"), ("9", "--rename 9=1"))
+  at_depot(() => {
+    park(lines("P", "1"), "1")
+    expect command("{request} P").exit_code == 0
+    result = forward(lines("P", "{place} 2"), option)
+    expect result.exit_code == 0 and delivered() == sent and history().size == 1
+    expect result.stderr.contains("ignored P: scan {id_of("P", "1")} was withdrawn\n")
+    expect result.stderr.contains("renaming") == (place == "9")
+  })
+}
+
 test "a line is renamed by the run that finishes it, even as that run stops" {
   line = lines("P", "1")
   (cut, place) = each((line.size - 2, "second"), (line.size - 1, "first"))

@@ -296,6 +296,9 @@ fn Worker.add(edit self, take arrived: List<Scan>) {
 }
 
 fn Worker.rename(edit self, take scan: Scan) -> Scan {
+  // With a new place, a withdrawn scan wouldn't be recognized, and would go out after all.
+  if @dispatcher.backlog.history.is_withdrawn(scan) { return scan }
+
   if @renames.places.get(scan.place) is some(place) and not @logged_renames.has(scan.place) {
     Log.line("renaming {scan.place} to {place}")
     @logged_renames.add(scan.place)
