@@ -15,7 +15,7 @@ import ./renames { Renames }
 import ./requests { Request }
 import ./scans { Scan }
 import ./tracking
-import ./withdrawals { Withdrawal }
+import ./withdrawals { History, Withdrawal }
 
 const chunk_bytes = 64 << 10
 const request_check_interval = 1s
@@ -87,6 +87,10 @@ pub fn run(
   // No scan that was read is lost on its way to the dispatcher.
   claim never uses Intake.accept except [Worker.take_input]
   claim never uses Intake.stop except [Worker.stop_input]
+
+  // A scan is only renamed as it comes in.
+  claim never uses Renames.apply except [Worker.add]
+  claim never uses Worker.add except [Worker.take_input, Worker.stop_input]
 
   // A parcel is only released, and a scan only withdrawn, on request.
   claim never uses Dispatcher.release except [Worker.carry_out]
@@ -270,23 +274,35 @@ fn read_input(is_reading: Bool) -> Stdin.read {
 }
 
 fn Worker.take_input(edit self, take input: Stdin.read) {
-  claim last Intake.accept returned found and has_added(found, old @dispatcher, @dispatcher)
+  claim last Intake.accept returned found and has_added(found, old self, self)
 
   @add(@intake.accept(input))
 }
 
 fn Worker.stop_input(edit self) {
-  claim last Intake.stop returned found and has_added(found, old @dispatcher, @dispatcher)
+  claim last Intake.stop returned found and has_added(found, old self, self)
 
   @add(@intake.stop())
 }
 
 fn Worker.add(edit self, take arrived: List<Scan>) {
-  claim has_added(old arrived, old @dispatcher, @dispatcher)
+  claim has_added(old arrived, old self, self)
 
   now = Clock.monotonic()
-  for original in take arrived {
+  for at, original in take arrived {
+    invariant @dispatcher.backlog.history.entries == old @dispatcher.backlog.history.entries
+    invariant has_added((old arrived)[..at], old self, self)
+
     scan = @rename(original)
+    prove @dispatcher.backlog.history.is_withdrawn(scan)
+      == (old @dispatcher).backlog.history.is_withdrawn(scan)
+    prove @dispatcher.backlog.history.is_withdrawn((old arrived)[at])
+      == (old @dispatcher).backlog.history.is_withdrawn((old arrived)[at])
+    prove if not @dispatcher.backlog.history.is_withdrawn((old arrived)[at]) {
+      scan == (old @renames).apply((old arrived)[at])
+    }
+
+    prove (old arrived)[..at + 1][..at] == (old arrived)[..at]
     if @dispatcher.backlog.history.is_withdrawn(scan) {
       Log.line("ignored {scan.parcel}: scan {scan.id} was withdrawn")
     } else {
@@ -307,9 +323,18 @@ fn Worker.rename(edit self, take scan: Scan) -> Scan {
   @renames.apply(scan)
 }
 
-spec fn has_added(arrived: [Scan], before: Dispatcher, after: Dispatcher) -> Bool {
-  wanted = arrived.filter(scan => not before.backlog.history.is_withdrawn(scan))
-  after.unsaved == before.unsaved + wanted.map(scan => Change.added(scan))
+spec fn has_added(arrived: [Scan], before: Worker, after: Worker) -> Bool {
+  kept = scans_to_keep(arrived, before.renames, before.dispatcher.backlog.history)
+  after.dispatcher.unsaved == before.dispatcher.unsaved + kept.map(scan => Change.added(scan))
+}
+
+// Each scan is renamed and keeps its position, unless it's withdrawn as it was read or as renamed.
+spec fn scans_to_keep(arrived: [Scan], renames: Renames, history: History) -> [Scan] {
+  original = arrived.last() else return []
+  earlier = scans_to_keep(arrived[..arrived.size - 1], renames, history)
+  renamed = renames.apply(original)
+  is_ignored = history.is_withdrawn(original) or history.is_withdrawn(renamed)
+  if is_ignored { earlier } else { earlier + [renamed] }
 }
 
 fn Worker.take_answers(edit self) {
