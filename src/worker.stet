@@ -294,15 +294,10 @@ fn Worker.add(edit self, take arrived: List<Scan>) {
     invariant has_added((old arrived)[..at], old self, self)
 
     scan = @rename(original)
-    prove @dispatcher.backlog.history.is_withdrawn(scan)
-      == (old @dispatcher).backlog.history.is_withdrawn(scan)
-    prove @dispatcher.backlog.history.is_withdrawn((old arrived)[at])
-      == (old @dispatcher).backlog.history.is_withdrawn((old arrived)[at])
     prove if not @dispatcher.backlog.history.is_withdrawn((old arrived)[at]) {
       scan == (old @renames).apply((old arrived)[at])
     }
 
-    prove (old arrived)[..at + 1][..at] == (old arrived)[..at]
     if @dispatcher.backlog.history.is_withdrawn(scan) {
       Log.line("ignored {scan.parcel}: scan {scan.id} was withdrawn")
     } else {
