@@ -71,6 +71,25 @@ that was sent and, for a correction, the new one in `to`.
 When you upgrade from a version without `drop` and `correct`, restart the worker before you use
 them. An older worker takes any request for a release, and can't open a folder with a withdrawal.
 
+## Renaming a place
+If a scanner keeps reporting the wrong place, give `run` a `--rename OLD=NEW` for each such place:
+
+```sh
+out/forwarder run --state data --url http://127.0.0.1:8080 --rename "belt7=belt 7" <scans.jsonl
+```
+
+A scan that this run reads with exactly the place OLD is kept and sent with the place NEW, and with
+the identifier that it would have had if its line had said NEW. The first time, the log says
+`renaming belt7 to "belt 7"`. A rename isn't in `history`, and doesn't affect the exit code.
+
+The value is split at its first `=`, and nothing is trimmed. Neither part may be blank, no OLD may
+be given twice, and no NEW may also be an OLD. If OLD starts with a dash, write `--rename=OLD=NEW`.
+
+Scans that are already held keep their place, so those still need `correct`. The option isn't saved,
+and **the service only recognizes input that's fed in again if it's renamed the same way.** The same
+goes for the worker, with a renamed scan that you've since dropped or corrected. A rename never
+brings back a withdrawn scan: a line is ignored if its scan is withdrawn with either place.
+
 ## The tracking service
 The worker sends `POST URL/scans`. The body is the scan with an `id` added, which is also in the
 `Idempotency-Key` header. The service has to record each `id` once, and accept a repeat again.
@@ -123,6 +142,15 @@ Requests and withdrawals (src/operator.stet, src/choice.stet, src/worker.stet, s
 - A scan is withdrawn from then until a correction gives that very scan. Meanwhile it isn't held,
   and the scheduler never hands it out.
 
+Renaming (src/renames.stet, src/worker.stet):
+- A set of renames is refused exactly when an OLD is given twice, or a NEW is also an OLD. Splitting
+  the option's values, checking their places, and that the worker uses the ones that were typed, are
+  only tested.
+- A scan at an OLD becomes what a correction to its NEW would give, and only its place and
+  identifier change. Any other scan stays just as it was. The new identifier's value is only tested.
+- A scan is only renamed as it comes in, and keeps its position. One that's withdrawn, as it was
+  read or as it's renamed, isn't taken in.
+
 Taking turns (src/dispatch.stet, src/turn_queue.stet, src/worker.stet):
 - Every parcel that has scans and isn't parked is either in flight or has a turn to come. The
   scheduler hands out a scan whenever a turn is due and there's room for its call, and of those
@@ -145,8 +173,9 @@ Sending (src/worker.stet, src/tracking.stet):
   That every scan and answer gets through the queues is only tested.
 
 Saving (src/worker.stet, src/journal.stet, src/backlog.stet):
-- Every scan that the input's reader returns joins the changes to save, in order, unless it's
-  withdrawn. A shutdown stops reading and takes the waiting answers before its last save.
+- Every scan that the input's reader returns joins the changes to save, in order and with any
+  rename, unless it's withdrawn. A shutdown stops reading and takes the waiting answers before its
+  last save.
 - Before a scan is handed out, and before a shutdown succeeds, every change has been appended to the
   journal without an error. Those changes lead from the backlog that the worker started with to the
   one in memory, with the same scans, identifiers, rejections and withdrawals, in the same order for
@@ -174,8 +203,8 @@ waits grow, the 10 s limit, signals, what `status` and `history` print, the log,
 scans that can't be saved.
 - src/main.tests runs the whole program against a fake service, with simulated outages, kills, power
   cuts and failing disks.
-- src/operator.tests does the same for `drop`, `correct` and `history`. It also races a command with
-  the worker, and with another command, at each file operation.
+- src/operator.tests does the same for `drop`, `correct`, `history` and `--rename`. It also races a
+  command with the worker, and with another command, at each file operation.
 - src/journal.tests aims those machine faults at a compaction, and compacts under a reader at each
   of its file operations. It uses a small program in place of the worker, which only compacts after
   4 MiB.
@@ -183,4 +212,5 @@ scans that can't be saved.
   outlives a worker, a release whose output is lost and a backlog of 40,000 scans.
 - test/corrections.py corrects 2,000 parcels, kills the worker twice, and compares `history` after
   100,000 more scans.
+- test/renames.py renames places for 5,000 parcels, restarts the worker, and feeds them in again.
 - slow/failing_parcels.py, which is run by hand, gives it 2,000 parcels that always get a 500.
