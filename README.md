@@ -111,6 +111,10 @@ A failing scan is never parked, and `status` doesn't list it. If it keeps failin
 are acknowledged, the log names it once, as `failing PARCEL: scan ID: REASON`.
 
 ## What's proved, and what's tested
+The *backlog* is the scans that are held, with their rejections and the history. The *scheduler*
+hands scans out to the senders, each when its parcel's *turn* is due. The *journal* keeps the
+backlog's changes on disk, and a *compaction* rewrites it to take less room.
+
 **Proved, for every input**
 
 Order and parking (src/dispatch.stet, src/backlog.stet):
@@ -120,7 +124,8 @@ Order and parking (src/dispatch.stet, src/backlog.stet):
   front, unchanged, when its call is acknowledged. An answer, a release or a withdrawal for one
   parcel changes no other's scans.
 - An outage leaves the backlog as it was, so only rejections can park a parcel. An answer counts as
-  an acknowledgment or a rejection exactly when the table above says so (src/tracking.stet).
+  an acknowledgment or a rejection exactly when the table above says so (src/tracking.stet). That
+  it takes three rejections, and that the reason that's kept is the service's, are only tested.
 - A parked parcel stays parked until it's released or its rejected scan is withdrawn.
 
 Requests and withdrawals (src/operator.stet, src/choice.stet, src/worker.stet, src/backlog.stet):
@@ -132,9 +137,8 @@ Requests and withdrawals (src/operator.stet, src/choice.stet, src/worker.stet, s
   request, except to log a long wait for its turn. Finding the right request for each parcel is only
   tested.
 - The worker only releases a parcel, or withdraws a scan, as a request that it has just read for
-  that parking says. That a request reads back as it was made, that it replaces a waiting one, that
-  no two parkings share a request's name, and that every parked parcel can be released, are only
-  tested.
+  that parcel says. It's only tested that every request is carried out, reads back as it was made,
+  replaces a waiting one, and can't apply again if the parcel is parked again.
 - A withdrawal is of a parked parcel's rejected scan. It takes out every copy of that scan and
   nothing else, and puts any corrected scan at the front with no rejections. That scan differs only
   as the request says. Its identifier is only tested.
@@ -148,8 +152,9 @@ Renaming (src/renames.stet, src/worker.stet):
   only tested.
 - A scan at an OLD becomes what a correction to its NEW would give, and only its place and
   identifier change. Any other scan stays just as it was. The new identifier's value is only tested.
-- A scan is only renamed as it comes in, and keeps its position. One that's withdrawn, as it was
-  read or as it's renamed, isn't taken in.
+- A scan is only renamed as it comes in, and keeps its position. One that's already withdrawn, as it
+  was read or as it's renamed, isn't taken in. Once it's in, a renamed scan isn't a copy of the
+  original, so it still goes out if the original is dropped later.
 
 Taking turns (src/dispatch.stet, src/turn_queue.stet, src/worker.stet):
 - Every parcel that has scans and isn't parked is either in flight or has a turn to come. The
@@ -161,16 +166,17 @@ Taking turns (src/dispatch.stet, src/turn_queue.stet, src/worker.stet):
   scan is only tested.
 - A parcel's first scan, the scan after an acknowledgment or a withdrawal, a released parcel and, at
   a start, every parcel that isn't parked are due at once. A retry is due within a minute. Nothing
-  that happens to one parcel puts off another's turn. That the worker tells the scheduler the right
-  time, and wakes when a turn is due, is only tested.
-- Nothing is proved of how long a due turn waits for a sender. That each failing scan gets its turn
-  in the end is only tested.
-- Unless it's stopped, the worker goes on until its input is over and all that's left is parked.
+  that happens to one parcel changes when another's turn is due. That the worker gives the scheduler
+  the right time and number of senders, and wakes when a turn is due, is only tested.
+- Nothing is proved of how long a due turn waits for a sender, and scans that are being rejected may
+  take them all until they're parked. That each failing scan gets its turn is only tested.
+- Unless it's stopped or a save fails, the worker goes on until its input is over and all that's
+  left is parked. That it waits out a failed save is only tested.
 
 Sending (src/worker.stet, src/tracking.stet):
 - Only scans that the scheduler handed out are queued for the senders. A sender posts the scan that
   it took, with that scan's identifier as the key, and reports the outcome for that scan's parcel.
-  That every scan and answer gets through the queues is only tested.
+  That every scan and answer gets through the queues, just once, is only tested.
 
 Saving (src/worker.stet, src/journal.stet, src/backlog.stet):
 - Every scan that the input's reader returns joins the changes to save, in order and with any
@@ -180,17 +186,20 @@ Saving (src/worker.stet, src/journal.stet, src/backlog.stet):
   journal without an error. Those changes lead from the backlog that the worker started with to the
   one in memory, with the same scans, identifiers, rejections and withdrawals, in the same order for
   each parcel. So a withdrawal is saved before anything more goes out.
-- A record reads back as it was written, and replaying it has the effect that its changes had. One
-  that can't be decoded or doesn't fit is refused.
+- Each record in the journal reads back as it was written, and has the effect that its changes had.
+  One that can't be decoded, or doesn't fit the backlog, is refused.
 - A compaction lists changes that build the same backlog from an empty one, with each parcel's
   withdrawals. That it keeps the order between different parcels' withdrawals is only tested.
 - A shutdown only succeeds once it has passed the reader's unfinished line on to be saved. Saving
   that line, and joining it to its other half, are only tested.
 - These proofs stop at Stet's server/wal. That each listed change is written to it, and that a start
   gets every record back in order, is only tested.
+- A shutdown doesn't check that earlier saves are still there. **If the journal is removed or
+  replaced while the worker runs, scans can be lost even though it exits with 0** (REVIEWS.md).
 
-The function that chooses a run's exit code follows the table above (src/main.stet). What it's
-given, that the run then exits with its answer, and the codes for other failures are only tested.
+Given how the input ended, whether a signal came, and the counts of parked parcels and skipped
+lines, a run chooses the right exit code (src/main.stet). That those facts are right, that it then
+exits with that code, and the codes for other failures are only tested.
 
 Only the functions that keep the journal, the requests and the unfinished line can change a file.
 That they leave other people's files alone is only tested.
