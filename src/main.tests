@@ -629,6 +629,25 @@ test "input that never pauses doesn't hold up a shutdown" {
   })
 }
 
+test "a second Ctrl-C, or a kill, loses none of the scans that were read during the stop" {
+  is_killed = each(false, true)
+  at_depot(() => {
+    set_peer("tracking", :down)
+    process = start_worker("")
+    for number in 1..=80 {
+      process.type_text(line("a", number))
+      wait(20ms)
+      if number == 45 {
+        process.signal(if is_killed { :term } else { :int })
+      }
+    }
+
+    process.signal(if is_killed { :kill } else { :int })
+    expect process.wait_for_exit(10ms) == if is_killed { 137 } else { 130 }
+    expect status() == "scans kept: 80, parcels parked: 0\n"
+  })
+}
+
 test "a shutdown finishes the line that it's in" {
   at_depot(() => {
     process = start_worker("")
