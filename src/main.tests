@@ -648,6 +648,36 @@ test "a second Ctrl-C, or a kill, loses none of the scans that were read during 
   })
 }
 
+// Some bytes of input, and the pause that follows them.
+data Burst { size: u8, pause_ms: u8 }
+
+test "whenever a stop is killed, each scan that it has read is saved or printed" (
+  bursts: List<Burst>,
+  disk_fills_at: u8?,
+) {
+  input = lines("a1 a2 a3 a4 a5 a6 a7 a8 a9 a10 a11 a12").into_bytes()
+  at_depot(() => {
+    process = start_worker("")
+    wait(1s)
+    process.signal(:term)
+    var fed = 0
+    for number, burst in bursts.first_items(9) {
+      if disk_fills_at is some(at) and number == at % 9 { set_disk_fault(:full, optional: true) }
+      piece = input[fed..].first_items(Int(burst.size) % 100 + 1)
+      process.type_bytes(piece)
+      fed += piece.size
+      wait(1ms * (Int(burst.pause_ms) % 70 + 20))
+    }
+
+    process.signal(:kill)
+    expect process.wait_for_exit(10ms) == 137
+    set_disk_fault(:ok)
+    expect run_command(run_arguments(), input: process.stdout()).exit_code == 0
+    expect Peers.calls.size == input[..fed].count(byte => byte == '\n')
+    expect Peers.calls == Peers.recorded
+  })
+}
+
 test "a shutdown finishes the line that it's in" {
   at_depot(() => {
     process = start_worker("")

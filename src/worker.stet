@@ -88,6 +88,9 @@ pub fn run(
   claim never uses Intake.accept except [Worker.take_input]
   claim never uses Intake.stop except [Worker.stop_input]
 
+  // Input is only read by these two, which require that a kill can't lose what came before it.
+  claim never uses Stdin except [Worker.wait_for_news, Worker.wait_for_last_input]
+
   // A scan is only renamed as it comes in.
   claim never uses Renames.apply except [Worker.add]
   claim never uses Worker.add except [Worker.take_input, Worker.stop_input]
@@ -219,12 +222,18 @@ fn Worker.read_last_input(edit self) {
     elapsed = Clock.monotonic() - start
     is_late = elapsed >= last_reading_time
     if is_late and (not @intake.is_mid_line or elapsed >= last_reading_time * 2) { break }
-    input = tasks.limit_waits(quiet_time, () => Stdin.read(if is_late { 1 } else { chunk_bytes }))
+    input = @wait_for_last_input(if is_late { 1 } else { chunk_bytes })
     if input is :timed_out | :canceled | :closed { break }
     @take_input(input)
   }
 
   if @intake.state is :open { @stop_input() }
+}
+
+fn Worker.wait_for_last_input(self, max_bytes: Int) -> Stdin.read {
+  proved require @dispatcher.unsaved.is_empty()
+
+  tasks.limit_waits(quiet_time, () => Stdin.read(max_bytes))
 }
 
 // The last resort. What's printed is valid input for the next start.
@@ -254,6 +263,8 @@ fn Worker.start_calls(edit self) {
 // Waits for input, an answer, the next retry or the next check for requests. Returns the read,
 // which may have been canceled.
 fn Worker.wait_for_news(self) -> Stdin.read {
+  proved require @dispatcher.unsaved.is_empty()
+
   is_reading = @intake.state is :open
   next_retry = @dispatcher.next_due() else MonotonicTime.distant_future()
   pause = min(next_retry, @next_request_check) - Clock.monotonic()
