@@ -1,9 +1,7 @@
 # Notes
 
 ## Open questions
-- Should `--rename` ever bring back a withdrawn scan? The ticket has every scan that's read at OLD
-  sent, but doesn't name rule 10, and a drop can't be undone. So for now a scan is ignored if it's
-  withdrawn either as it was read or as it's renamed.
+None.
 
 ## Rules that must always hold
 1. A scan never goes out before its parcel's earlier scans, other than withdrawn ones, have been
@@ -25,6 +23,7 @@
 11. A rename changes only a scan's place and identifier, and never its position among its parcel's
     scans.
 12. A scan whose place isn't the OLD of a `--rename` is kept and sent as it was read.
+13. A kill during a stop loses no more than a kill at any other time.
 
 ## Other rules that a user would notice
 - A parcel's scans go in the order that they came in, whatever their times.
@@ -82,6 +81,8 @@
   second. It carries on within about half a minute of the disk working again. If it's stopped
   first, it prints the unsaved scans on standard output, as input for the next start, and ends by
   the signal and not with 0.
+- A stop saves each scan before it reads on, or prints it once a save has failed. If its last save
+  works after all, the printed scans are kept too, and it logs that and exits with 0.
 - A worker that starts on a full disk after a power cut, or a kill during a save, pauses in the same
   way even with nothing to save, if `history` isn't empty.
 - Only one worker can use a state folder at a time, and none starts on a damaged journal, unless

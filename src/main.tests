@@ -724,6 +724,22 @@ test "a shutdown waits for a slow disk" {
   })
 }
 
+test "a slow save during a stop leaves neither the waiting input nor half of its last line" {
+  at_depot(() => {
+    process = start_worker("")
+    wait(1s)
+    set_disk_fault(:slow(3s))
+    process.signal(:term)
+    wait(20ms)
+    process.type_text(lines("a1"))
+    wait(20ms)
+    process.type_text(lines("a2") + lines("a3")[..30])
+    wait(6030ms)  // That's just after a2's save.
+    process.type_text(lines("a3")[30..])
+    expect process.wait_for_exit(30s) == 0 and process.stderr().contains("scans kept: 3")
+  })
+}
+
 test "a shutdown after the input has ended keeps what's waiting for a retry" {
   at_depot(() => {
     set_peer("tracking", :down)
@@ -1057,6 +1073,23 @@ test "scans that can't be saved at shutdown are printed, ready to be fed in agai
     set_disk_fault(:ok)
     expect run_command(run_arguments(), input: process.stdout()).exit_code == 0
     expect Peers.calls == ["a1", "a2", "a3"]
+  })
+}
+
+test "a stop is a success if the disk has room again by its last save" {
+  at_depot(() => {
+    process = start_worker("")
+    wait(1s)
+    set_disk_fault(:full)
+    process.signal(:term)
+    for number in 1..=15 {
+      process.type_text(line("a", number))
+      wait(50ms)
+      if number == 2 { set_disk_fault(:ok) }
+    }
+
+    expect process.wait_for_exit(1s) == 0 and process.stderr().contains("saving works again")
+    expect forward("").exit_code == 0 and Peers.calls.size == 15
   })
 }
 

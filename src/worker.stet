@@ -58,6 +58,7 @@ type Worker {
   renames: Renames,
   logged_renames: Set<Text> = Set(),  // by old place
   delivered: Int = 0,
+  printed_changes: Size = 0,  // how many of the unsaved changes a stop has printed the scans of
   next_request_check: MonotonicTime = MonotonicTime.distant_past(),
   is_locked_out: Bool = false,    // whether a command kept it from its last check for requests
   request_lock: io.Lock? = none,  // held until the requests that were taken have been saved
@@ -208,6 +209,10 @@ fn Worker.shut_down(edit self) {
     fail e
   }
 
+  if @printed_changes > 0 {
+    Log.line("saving works again, so the printed scans are kept too")
+  }
+
   half_line.save(@folder, @intake.half_line)
 }
 
@@ -218,10 +223,18 @@ fn Worker.read_last_input(edit self) {
   claim @intake.state is not :open
 
   start = Clock.monotonic()
+  var line_deadline = MonotonicTime.distant_future()
   while @intake.state is :open {
-    elapsed = Clock.monotonic() - start
-    is_late = elapsed >= last_reading_time
-    if is_late and (not @intake.is_mid_line or elapsed >= last_reading_time * 2) { break }
+    now = Clock.monotonic()
+    is_late = now - start >= last_reading_time
+    if is_late and (not @intake.is_mid_line or now >= line_deadline) { break }
+
+    // However slow this is, a read follows it, and the last line still gets its time.
+    @save_or_print()
+    if is_late {
+      line_deadline = min(line_deadline, Clock.monotonic() + last_reading_time)
+    }
+
     input = @wait_for_last_input(if is_late { 1 } else { chunk_bytes })
     if input is :timed_out | :canceled | :closed { break }
     @take_input(input)
@@ -231,17 +244,31 @@ fn Worker.read_last_input(edit self) {
 }
 
 fn Worker.wait_for_last_input(self, max_bytes: Int) -> Stdin.read {
-  proved require @dispatcher.unsaved.is_empty()
+  proved require @dispatcher.unsaved.size == @printed_changes
 
   tasks.limit_waits(quiet_time, () => Stdin.read(max_bytes))
 }
 
+// A stop can't wait for the disk. Once a save has failed, it prints each scan before it reads on,
+// and only tries the disk again at its end.
+fn Worker.save_or_print(edit self) {
+  claim @dispatcher.unsaved.size == @printed_changes
+
+  if @printed_changes > 0 { return @print_unsaved_scans() }
+  @save() catch _ { @print_unsaved_scans() }
+}
+
 // The last resort. What's printed is valid input for the next start.
-fn Worker.print_unsaved_scans(self) {
-  Log.line("the last save failed, so any scans that weren't saved follow on standard output")
-  for change in @dispatcher.unsaved {
+fn Worker.print_unsaved_scans(edit self) {
+  if @printed_changes == 0 {
+    Log.line("the last save failed, so any scans that weren't saved follow on standard output")
+  }
+
+  for change in @dispatcher.unsaved[@printed_changes..] {
     if change is :added(scan) { Console.print(json.encode(scan)) }
   }
+
+  @printed_changes = @dispatcher.unsaved.size
 }
 
 fn Worker.start_calls(edit self) {
