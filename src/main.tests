@@ -1,5 +1,6 @@
 // These tests run the real main against a fake tracking service, with a simulated disk, network and
 // clock. A scan is called by its parcel and its number, as in "a2".
+import io
 import json
 import shlex
 import sim
@@ -1169,5 +1170,89 @@ test "whenever the signal comes, a flaky service gets every scan in order" (dela
     process.signal(:term)
     expect process.wait_for_exit(5s) == 0
     expect forward("a4").exit_code == 0 and recorded() == "a1 a2 a3 a4 b1 b2 c1"
+  })
+}
+
+// ## A state folder that's changed under the worker
+
+type Spoiling = swapped | removed | emptied | overwritten
+
+const journal_files: List<Text> = ["journal.0", "journal.1"]
+
+fn copy_journal(from: Str, to: Str) {
+  for name in journal_files {
+    write_file("{to}/{name}", read_file_bytes("{from}/{name}") else panic("the journal is there"))
+  }
+}
+
+// Two of these ways need a copy of the journal in backup/.
+fn spoil_folder(way: Spoiling) {
+  match way {
+    :swapped | :removed => main_host().run_function(() => {
+      io.remove_tree("state")
+      if way is :swapped { io.rename("backup", "state") }
+    })
+    :emptied => for name in journal_files { write_file("state/{name}", "") }
+    :overwritten => copy_journal("backup", "state")
+  }
+}
+
+// Feeds what the worker printed to a run with a new folder, and a service that accepts it all.
+fn forward_output(process: HostProcess) {
+  set_peer("tracking", :ok)
+  Peers.refused.clear()
+  Peers.calls.clear()
+  arguments = "run --state fresh --url {peer_address("tracking")}"
+  expect run_command(arguments, input: process.stdout()).exit_code == 0
+}
+
+test "a stop prints every scan that's held if the folder no longer has them" {
+  (way, has_one_more) = (each(Spoiling.all), each(false, true))
+  at_depot(() => {
+    expect forward("").exit_code == 0
+    copy_journal("state", "backup")
+    Peers.refused.add("B1")
+    process = start_worker("B1 B2")
+    wait(10s)
+    set_peer("tracking", :down)
+    for at in 0..99 { process.type_text(line("p{at % 33}-", at / 33 + 1)) }
+    wait(1s)
+    spoil_folder(way)
+    wait(1s)
+    if has_one_more { process.type_text(line("p0-", 4)) }
+    wait(1s)
+    process.signal(:term)
+    expect process.wait_for_exit(5s) == 143 and not process.stderr().contains("scans kept")
+    expect process.stderr().contains("no longer has what was saved")
+
+    forward_output(process)
+    expect Peers.recorded.size == 101 + Int(has_one_more) and Peers.calls == Peers.recorded
+  })
+}
+
+test "so does a run that ends with its input" {
+  at_depot(() => {
+    Peers.refused.add("B1")
+    process = start_worker("B1 B2")
+    wait(10s)
+    spoil_folder(:removed)
+    process.close_input()
+    expect process.wait_for_exit(5s) == 1
+    forward_output(process)
+    expect Peers.calls == ["B1", "B2"]
+  })
+}
+
+test "a folder that's only moved away and back is as good as before" {
+  at_depot(() => {
+    Peers.refused.add("B1")
+    process = start_worker("B1 B2")
+    wait(10s)
+    main_host().run_function(() => io.rename("state", "away"))
+    wait(2s)
+    main_host().run_function(() => io.rename("away", "state"))
+    process.signal(:term)
+    expect process.wait_for_exit(1s) == 0 and process.stdout() == ""
+    expect status().starts_with("scans kept: 2, parcels parked: 1")
   })
 }
