@@ -1256,3 +1256,58 @@ test "a folder that's only moved away and back is as good as before" {
     expect status().starts_with("scans kept: 2, parcels parked: 1")
   })
 }
+
+type Damage = remove | restore | replace_with_copy | cut(size: u16) | flip(at: u16)
+type Happening = feed(samples.Parcel) | back_up | damage(Damage, is_first_file: Bool) | stop
+
+fn damage_file(name: Str, damage: Damage) {
+  var contents = read_file_bytes("state/{name}") else return
+  match damage {
+    :remove => return remove_file("state/{name}")
+    :restore => contents = read_file_bytes("backup/{name}") else return
+    :replace_with_copy => remove_file("state/{name}")
+    :cut(size) => contents.truncate(size % 1000)
+    :flip(at) => if edit contents.get(at % 1000) is some(byte) { byte ^= 1 }
+  }
+
+  write_file("state/{name}", contents)
+}
+
+test "whatever is done to the journal, before or during a stop, every scan is kept or printed" (
+  happenings: List<Happening>,
+) {
+  at_depot(() => {
+    set_peer("tracking", :down)
+    var fed: List<Text> = ["a", "b"]
+    process = start_worker("a1 b1")
+    wait(1s)
+    for happening in happenings.first_items(10) {
+      match happening {
+        :feed(parcel) => {
+          fed.push(parcel.name)
+          process.type_text(line(parcel.name, fed.count(name => name == parcel.name)))
+        }
+        :back_up => for name in journal_files {
+          if read_file_bytes("state/{name}") is some(kept) { write_file("backup/{name}", kept) }
+        }
+        :damage(damage, is_first) => damage_file(journal_files[Int(not is_first)], damage)
+        :stop => process.signal(:term)
+      }
+
+      wait(8ms)  // So a stop is still reading after all ten.
+    }
+
+    process.signal(:term)
+    code = process.wait_for_exit(5s)
+    if process.stderr().contains("no longer has what was saved") {
+      expect code == 143
+      forward_output(process)
+    } else {
+      expect code == if process.stdout().is_empty() { 0 } else { 143 }
+      set_peer("tracking", :ok)
+      expect run_command(run_arguments(), input: process.stdout()).exit_code == 0
+    }
+
+    expect Peers.recorded.size == fed.size and Peers.calls == Peers.recorded
+  })
+}

@@ -202,6 +202,13 @@ fn Worker.shut_down(edit self) {
     last half_line.save(_, kept) returned _ and kept == @intake.half_line
   }
 
+  // It only succeeds if the journal, as the next start would read it, has just what's held.
+  claim if succeeds {
+    last journal.read(folder) returned found
+      and identical(folder, @folder)
+      and every parcel: Text { found.held(parcel) == @dispatcher.backlog.held(parcel) }
+  }
+
   @take_answers()
   @read_last_input()
   @save() catch e {
