@@ -1,7 +1,10 @@
 # Notes
 
 ## Open questions
-None.
+- What should a stop print if a save fails, and the folder is lost only later in that same stop?
+  Rule 13 has it print the unsaved scans at once, so they're out before their parcels' earlier ones.
+  For now it then prints every scan that it holds, in order, and logs how many. Only that many last
+  lines are to be fed in.
 
 ## Rules that must always hold
 1. A scan never goes out before its parcel's earlier scans, other than withdrawn ones, have been
@@ -24,6 +27,7 @@ None.
     scans.
 12. A scan whose place isn't the OLD of a `--rename` is kept and sent as it was read.
 13. A kill during a stop loses no more than a kill at any other time.
+14. A run only exits with 0 or 3 if the next start would find every scan that it still held.
 
 ## Other rules that a user would notice
 - A parcel's scans go in the order that they came in, whatever their times.
@@ -83,10 +87,13 @@ None.
   the signal and not with 0.
 - A stop saves each scan before it reads on, or prints it once a save has failed. If its last save
   works after all, the printed scans are kept too, and it logs that and exits with 0.
+- A folder "no longer has what was saved" if its journal can't be read as the run ends, even with no
+  scans held, or if it differs in any scan, rejection or withdrawal. An exact copy will do.
 - A worker that starts on a full disk after a power cut, or a kill during a save, pauses in the same
   way even with nothing to save, if `history` isn't empty.
 - Only one worker can use a state folder at a time, and none starts on a damaged journal, unless
   the damage could be a save that was cut short. So a journal that has lost its end needn't be
   refused, and the worker may start without those scans.
 - The backlog has no limit, and is held in memory too. A million scans take about 250 MB, or
-  650 MB if each is for a different parcel.
+  650 MB if each is for a different parcel. Reading them back as a run ends takes about a second,
+  and as much memory again.

@@ -1198,12 +1198,12 @@ fn spoil_folder(way: Spoiling) {
 }
 
 // Feeds what the worker printed to a run with a new folder, and a service that accepts it all.
-fn forward_output(process: HostProcess) {
+fn forward_afresh(printed: Str) {
   set_peer("tracking", :ok)
   Peers.refused.clear()
   Peers.calls.clear()
   arguments = "run --state fresh --url {peer_address("tracking")}"
-  expect run_command(arguments, input: process.stdout()).exit_code == 0
+  expect run_command(arguments, input: printed).exit_code == 0
 }
 
 test "a stop prints every scan that's held if the folder no longer has them" {
@@ -1225,7 +1225,7 @@ test "a stop prints every scan that's held if the folder no longer has them" {
     expect process.wait_for_exit(5s) == 143 and not process.stderr().contains("scans kept")
     expect process.stderr().contains("no longer has what was saved")
 
-    forward_output(process)
+    forward_afresh(process.stdout())
     expect Peers.recorded.size == 101 + Int(has_one_more) and Peers.calls == Peers.recorded
   })
 }
@@ -1238,7 +1238,7 @@ test "so does a run that ends with its input" {
     spoil_folder(:removed)
     process.close_input()
     expect process.wait_for_exit(5s) == 1
-    forward_output(process)
+    forward_afresh(process.stdout())
     expect Peers.calls == ["B1", "B2"]
   })
 }
@@ -1254,6 +1254,21 @@ test "a folder that's only moved away and back is as good as before" {
     process.signal(:term)
     expect process.wait_for_exit(1s) == 0 and process.stdout() == ""
     expect status().starts_with("scans kept: 2, parcels parked: 1")
+  })
+}
+
+test "a folder that's lost after a stop has printed unsaved scans has every scan printed after them" {
+  at_depot(() => {
+    set_peer("tracking", :down)
+    process = start_worker("a1")
+    wait(1s)
+    damage_file("journal.0", :replace_with_copy)
+    process.signal(:term)
+    process.type_text(lines("a2"))
+    wait(50ms)
+    damage_file("journal.1", :remove)
+    expect process.wait_for_exit(1s) == 143 and process.stderr().contains("printed last: 2\n")
+    expect process.stdout().lines().map(printed => scans.parse(printed).place) == ["a2", "a1", "a2"]
   })
 }
 
@@ -1300,8 +1315,14 @@ test "whatever is done to the journal, before or during a stop, every scan is ke
     process.signal(:term)
     code = process.wait_for_exit(5s)
     if process.stderr().contains("no longer has what was saved") {
-      expect code == 143
-      forward_output(process)
+      expect code == 143 and process.stderr().contains("printed last: {fed.size}\n")
+
+      // Scans that were printed before the folder was lost can't be taken back.
+      has_printed_before = process.stderr().contains("the last save failed")
+      printed = process.stdout().lines()
+      forward_afresh(
+        printed[if has_printed_before { printed.size - fed.size } else { 0 }..].join("\n")
+      )
     } else {
       expect code == if process.stdout().is_empty() { 0 } else { 143 }
       set_peer("tracking", :ok)

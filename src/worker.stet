@@ -1,6 +1,7 @@
 // The running worker. One loop owns all the state, and the senders only make the calls.
 import backoff
 import client
+import error
 import io
 import json
 import queue
@@ -59,6 +60,7 @@ type Worker {
   logged_renames: Set<Text> = Set(),  // by old place
   delivered: Int = 0,
   printed_changes: Size = 0,  // how many of the unsaved changes a stop has printed the scans of
+  has_printed_saved_scans: Bool = false,
   next_request_check: MonotonicTime = MonotonicTime.distant_past(),
   is_locked_out: Bool = false,    // whether a command kept it from its last check for requests
   request_lock: io.Lock? = none,  // held until the requests that were taken have been saved
@@ -113,13 +115,15 @@ pub fn run(
   dispatcher = Dispatcher.new(saved, senders, Clock.monotonic())
   var worker = Worker { folder, journal: log, dispatcher, intake: Intake.new(unfinished), renames }
 
-  with Calls = queue.Queue<Call>.new(senders),
-      Answers = queue.Queue<Answer>.new(senders),
-      Http = client.new_pool(quiet: true) {
-    tasks.cancel_when(
-      () => worker.work(),
-      () => tasks.each_index(senders, _ => send_scans(service)),
-    )
+  with Calls = queue.Queue<Call>.new(senders), Answers = queue.Queue<Answer>.new(senders) {
+    // The connections close first, since they may have every file descriptor that's to be had.
+    with Http = client.new_pool(quiet: true) {
+      tasks.cancel_when(
+        () => worker.work(),
+        () => tasks.each_index(senders, _ => send_scans(service)),
+      )
+    }
+
     tasks.uncanceled(forever, () => worker.shut_down())
   }
 
@@ -206,16 +210,18 @@ fn Worker.shut_down(edit self) {
   claim if succeeds {
     last journal.read(folder) returned found
       and identical(folder, @folder)
-      and every parcel: Text { found.held(parcel) == @dispatcher.backlog.held(parcel) }
+      and found == @dispatcher.backlog
   }
 
   @take_answers()
   @read_last_input()
+  @save_or_print()
   @save() catch e {
-    @print_unsaved_scans()
+    @check_folder()
     fail e
   }
 
+  @check_folder()
   if @printed_changes > 0 {
     Log.line("saving works again, so the printed scans are kept too")
   }
@@ -262,7 +268,44 @@ fn Worker.save_or_print(edit self) {
   claim @dispatcher.unsaved.size == @printed_changes
 
   if @printed_changes > 0 { return @print_unsaved_scans() }
-  @save() catch _ { @print_unsaved_scans() }
+  @save() catch _ {
+    if @is_folder_intact() { @print_unsaved_scans() } else { @print_all_scans() }
+  }
+}
+
+// Prints every scan and fails, if someone has removed or replaced what was saved.
+fn Worker.check_folder(edit self) {
+  if @is_folder_intact() { return }
+  if not @has_printed_saved_scans { @print_all_scans() }
+  count = @dispatcher.backlog.scan_count()
+  fail error.other("the journal is lost or changed. Scans held, and printed last: {count}")
+}
+
+// Whether all that the next start would miss is the unsaved changes.
+fn Worker.is_folder_intact(self) -> Bool {
+  var found = journal.read(@folder) catch e {
+    Log.line("can't read the journal back: {e}")
+    return false
+  }
+
+  spec on_disk = found
+  for at, change in @dispatcher.unsaved {
+    invariant at > 0 or identical(found, on_disk)
+
+    if not found.apply(change) { return false }
+  }
+
+  found == @dispatcher.backlog
+}
+
+fn Worker.print_all_scans(edit self) {
+  Log.line("the state folder no longer has what was saved, so all scans follow on standard output")
+  for _, lane in @dispatcher.backlog.lanes {
+    for scan in lane.scans { Console.print(json.encode(scan)) }
+  }
+
+  @has_printed_saved_scans = true
+  @printed_changes = @dispatcher.unsaved.size
 }
 
 // The last resort. What's printed is valid input for the next start.

@@ -4,6 +4,7 @@ import atexit
 import json
 import os
 import resource
+import shutil
 import signal
 import subprocess
 import sys
@@ -190,6 +191,32 @@ def scans_that_cannot_be_saved_are_printed_before_the_signal_ends_it():
     assert places("D") == [f"{n}" for n in range(total)]
 
 
+def a_large_backlog_is_printed_if_its_folder_is_removed():
+    parcels, scans_each = 2000, 20
+    text = "".join(line(f"G{p}", f"{n}") for n in range(scans_each) for p in range(parcels))
+    worker = start("gone", text, port=port + 1, stdout=subprocess.PIPE)
+    wait_for(lambda: f"kept: {parcels * scans_each}," in command("status", "--state", "gone"))
+    shutil.rmtree("gone")
+    worker.terminate()
+    output, _ = worker.communicate(timeout=60)
+    assert worker.returncode == -signal.SIGTERM
+
+    printed = {}
+    for scan in map(json.loads, output.splitlines()):
+        printed.setdefault(scan["parcel"], []).append(int(scan["place"]))
+    assert printed == {f"G{p}": list(range(scans_each)) for p in range(parcels)}
+
+
+def a_lack_of_file_descriptors_is_not_taken_for_a_lost_folder():
+    def limit_descriptors():
+        resource.setrlimit(resource.RLIMIT_NOFILE, (16, 16))
+
+    text = "".join(line(f"N{n}", "1") for n in range(100))
+    worker = start("descriptors", text, preexec_fn=limit_descriptors)
+    worker.stdin.close()
+    assert worker.wait(120) == 0
+
+
 a_scan_in_flight_is_repeated_after_a_shutdown()
 a_restart_loses_nothing_from_a_writer_that_buffers()
 a_parked_parcel_waits_for_its_release()
@@ -197,3 +224,5 @@ a_release_requests_every_parcel_whatever_becomes_of_its_output()
 a_large_backlog_outlasts_an_outage_and_a_kill()
 status_is_right_while_the_worker_compacts()
 scans_that_cannot_be_saved_are_printed_before_the_signal_ends_it()
+a_large_backlog_is_printed_if_its_folder_is_removed()
+a_lack_of_file_descriptors_is_not_taken_for_a_lost_folder()
