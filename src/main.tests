@@ -23,9 +23,10 @@ shared type Tracker {
   recorded: List<Text> = [],
   ids: Map<Text, Text> = Map(),
   calls: List<Text> = [],
-  refused: Set<Text> = Set(),  // the scans that it rejects
-  reason: Text = "unknown parcel",
-  faults: Map<Text, FakeResponse> = Map(),  // what these scans get in place of a verdict
+  refused: Set<Text> = Set(),                        // the scans that it rejects
+  reason: List<u8> = copy `"unknown parcel"`.bytes,  // as JSON
+  prefix: Text = "",                                 // what comes before each verdict
+  faults: Map<Text, FakeResponse> = Map(),           // what these scans get in place of a verdict
 }
 
 Tracker is Peers {
@@ -45,12 +46,12 @@ Tracker is Peers {
 
     if @faults.get(name) is some(fault) { return fault }
     if @refused.has(name) {
-      body = json.object().put("rejected", id).put("reason", @reason).finish()
-      return FakeResponse { status: 422, body }
+      binary_body = concat([@prefix, `{"rejected":"`, id, `","reason":`, @reason, `}`])
+      return FakeResponse { status: 422, binary_body }
     }
 
     @recorded.push_unique(name)
-    FakeResponse { body: json.object().put("accepted", id).finish() }
+    FakeResponse { body: @prefix + json.object().put("accepted", id).finish() }
   }
 }
 
@@ -247,6 +248,16 @@ test "a scan that's rejected twice and then accepted isn't parked" {
     expect becomes_true(2s, () => calls_with("a1") == 2)
     Peers.refused.clear()
     expect becomes_true(3s, () => recorded() == "a1 a2")
+  })
+}
+
+test "a verdict counts after a byte-order mark" {
+  at_depot(() => {
+    Peers.prefix = "\u{feff}"
+    Peers.refused.add("a2")
+    process = start_worker("a1 a2")
+    process.close_input()
+    expect process.wait_for_exit(10s) == 3 and Peers.calls == ["a1", "a2", "a2", "a2"]
   })
 }
 
@@ -851,9 +862,32 @@ test "status gives the reason of the rejection that parked the parcel" {
     Peers.refused.add("a1")
     _ = start_worker("a1")
     expect becomes_true(2s, () => calls_with("a1") == 2)
-    Peers.reason = "wrong depot"
+    Peers.reason = copy `"wrong depot"`.bytes
     wait(10s)
     expect status().lines()[2].ends_with("was rejected: \"wrong depot\"")
+  })
+}
+
+test "a rejection parks its parcel whatever its reason is, and status finds it by that" {
+  cases: List<(Text, List<u8>, Text)> = [
+    ("a", copy "null".bytes, "no reason given"),
+    ("b", copy "4012".bytes, "4012"),
+    ("c", copy `{"code":7}`.bytes, `{"code":7}`),
+    ("d", ['"', 'd', 0xe9, 'p', 0xf4, 't', '"'], "d\u{fffd}p\u{fffd}t"),
+  ]
+  at_depot(() => {
+    for (parcel, sent, _) in cases {
+      Peers.refused.add("{parcel}1")
+      Peers.reason = sent
+      process = start_worker("{parcel}1")
+      process.close_input()
+      expect process.wait_for_exit(10s) == 3 and calls_with("{parcel}1") == 3
+    }
+
+    for (parcel, _, kept) in cases {
+      report = run_command("status --state state --reason {shlex.quote(kept)}").stdout.lines()
+      expect report.size == 4 and report[1].starts_with("parked {parcel} ")
+    }
   })
 }
 
