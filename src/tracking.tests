@@ -1,7 +1,7 @@
 import ./samples { scan }
 
-fn answer_with(status: u16, body: Str) -> Outcome {
-  outcome_of(:response(web.Response { status, body: copy body.bytes }), "id1", Moment.epoch())
+fn answer_with(status: u16, body: [u8]) -> Outcome {
+  outcome_of(:response(web.Response { status, body }), "id1", Moment.epoch())
 }
 
 test "a scan is posted once, with its identifier as the key" {
@@ -22,6 +22,53 @@ test "the service's verdicts" {
   expect answer_with(422, `{"rejected":"id1","reason":"unknown parcel"}`)
     is :rejected(Rejection { reason: "unknown parcel", .. })
   expect answer_with(422, `{"rejected":"id1"}`) is :rejected(_)
+}
+
+type Reason = missing | value(json.Sample) | bytes(List<u8>)
+
+// The member that the service writes, and the reason that should be kept.
+fn Reason.written_and_kept(self) -> (List<u8>, Text) {
+  match self {
+    :missing => ([], "no reason given")
+    :value(sample) => {
+      written = json.pretty(sample.tree().json())
+      kept: Text = match sample.tree() {
+        :null => "no reason given"
+        :text(text) => text
+        else => written
+      }
+
+      (concat([`, "reason": `, written]), kept)
+    }
+    :bytes(noise) => {
+      text = noise.filter(byte => byte >= ' ' and byte is not '"' | '\\')
+      (concat([`, "reason": "`, text, `"`]), text.utf8_lossy())
+    }
+  }
+}
+
+test "the status and the scan that's named decide a verdict, and its reason never does" (
+  reason: Reason,
+) {
+  (member, kept) = reason.written_and_kept()
+  for marks in 0..=2 {
+    for named in [`"id1"`, `"id2"`, "\"\u{feff}id1\"", `["id1"]`, "null"] {
+      start = "\u{feff}".repeat(marks)
+      acceptance = answer_with(200, concat([start, `{"accepted": `, named, member, ` }`]))
+      rejection = answer_with(422, concat([start, `{"rejected": `, named, member, ` }`]))
+      if named == `"id1"` and marks <= 1 {
+        expect acceptance is :acknowledged
+        expect rejection == :rejected(Rejection { reason: kept, at: Moment.epoch() })
+      } else {
+        expect acceptance is :unavailable(_) and rejection is :unavailable(_)
+      }
+    }
+  }
+}
+
+test "a byte that isn't UTF-8 can't be left out to name the scan" {
+  (status, field) = each((200, "accepted"), (422, "rejected"))
+  expect answer_with(u16(status), concat([`{"`, field, `":"id`, [0xe9], `1"}`])) is :unavailable(_)
 }
 
 test "an answer that doesn't name the scan is an outage, whatever its status" {
