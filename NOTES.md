@@ -28,6 +28,7 @@
 12. A scan whose place isn't the OLD of a `--rename` is kept and sent as it was read.
 13. A kill during a stop loses no more than a kill at any other time.
 14. A run only exits with 0 or 3 if the next start would find every scan that it still held.
+15. An answer that doesn't name the scan never acknowledges or rejects it.
 
 ## Other rules that a user would notice
 - A parcel's scans go in the order that they came in, whatever their times.
@@ -55,7 +56,7 @@
 - The worker logs `dropped PARCEL: scan ID` or `corrected PARCEL: scan ID is now ID` once
   that's saved, and `ignored PARCEL: scan ID was withdrawn` for a copy that's fed in.
 - Rejections of a scan add up across outages and restarts. A release starts the count again.
-- A rejection needn't have a `reason`, but if that's there and isn't text, the answer is an outage.
+- A reason that's kept as JSON keeps the service's spacing too, and `--reason` has to match it.
 - Retry waits aren't saved, so each start tries every parcel that isn't parked at once.
 - A failing scan that's kept back by rule 7 holds up no scan that isn't failing. Among the scans
   that may go, the longest due goes first.

@@ -100,6 +100,10 @@ The worker sends `POST URL/scans`. The body is the scan with an `id` added, whic
 | 422, `{"rejected": ID, "reason": TEXT}` | Rejected | Retries, and parks the parcel at the third rejection |
 | Anything else, or nothing in 10 s | An outage | Retries for as long as it takes |
 
+A reason that's missing or null is kept as `no reason given`, and any other that isn't text as its
+JSON, just as the service wrote it. In any answer, one leading byte-order mark is ignored, and bytes
+that aren't UTF-8 are read as U+FFFD.
+
 The wait before a retry doubles from 1 second up to 1 minute, less a random part of up to half.
 
 A scan is *failing* if its last call in this run ended in an outage. Calls for failing scans take at

@@ -36,7 +36,7 @@ pub fn Service.send(self, scan: Scan) -> Outcome {
 }
 
 data Accepted is Json { accepted: Text }
-data Rejected is Json { rejected: Text, reason: Text = "no reason given" }
+data Rejected is Json { rejected: Text, reason: json.RawJson? }
 
 // A proxy or a half-started server can send any status, so an answer only counts as the service's
 // verdict if it names the scan. Whatever else happens is an outage.
@@ -44,20 +44,18 @@ fn outcome_of(answer: web.SendResult, scan_id: Str, now: Moment) -> Outcome {
   claim (result is :acknowledged)
     == (answer is :response(response)
       and response.status is 200 | 201
-      and response.body.utf8() is some(body)
-      and json.try_decode<Accepted>(body)?.accepted == scan_id)
+      and json.try_decode<Accepted>(text_of(response))?.accepted == scan_id)
   claim (result is :rejected(_))
     == (answer is :response(response)
       and response.status == 422
-      and response.body.utf8() is some(body)
-      and json.try_decode<Rejected>(body)?.rejected == scan_id)
+      and json.try_decode<Rejected>(text_of(response))?.rejected == scan_id)
 
   :response(response) = answer else return :unavailable(answer.describe())
   verdict(response, scan_id, now) else :unavailable("status {response.status}, with no verdict")
 }
 
 fn verdict(response: web.Response, scan_id: Str, now: Moment) -> Outcome? {
-  body = try response.body.utf8()
+  body = text_of(response)
   match response.status {
     200 | 201 => {
       Accepted { accepted } = try json.try_decode<Accepted>(body)
@@ -65,8 +63,22 @@ fn verdict(response: web.Response, scan_id: Str, now: Moment) -> Outcome? {
     }
     422 => {
       Rejected { rejected, reason } = try json.try_decode<Rejected>(body)
-      if rejected == scan_id { :rejected(Rejection { reason, at: now }) } else { none }
+      if rejected == scan_id {
+        :rejected(Rejection { reason: reason_text(reason), at: now })
+      } else {
+        none
+      }
     }
     else => none
   }
+}
+
+// Leaves out one leading byte-order mark, and reads bytes that aren't UTF-8 as U+FFFD.
+fn text_of(response: web.Response) -> Text { response.body.utf8_lossy().trim_prefix("\u{feff}") }
+
+// A reason that isn't text is kept as its JSON.
+fn reason_text(reason: json.RawJson?) -> Text {
+  written = reason?.text() else "null"
+  if written == "null" { return "no reason given" }
+  json.unquote(written) else written
 }
