@@ -281,6 +281,40 @@ test "a line with an impossible time is skipped, and parks nothing" {
   })
 }
 
+// The parcel and the place go into the line as they are, so they can have JSON's escapes.
+fn arrival(parcel: Str, place: Str = "dock 3") -> Text {
+  start = `{"parcel":"` + parcel + `","event":"arrival","place":"` + place
+  start + `","time":"2027-01-06T08:00:00Z"}` + "\n"
+}
+
+test "a line whose parcel or place has half a surrogate pair is skipped" {
+  at_depot(() => {
+    set_peer("tracking", :down, optional: true)
+    process = start_worker("")
+    process.type_text(arrival(`P\udce9`) + arrival(`P\udce8`) + arrival("P1", `dock \ud83d`))
+    process.close_input()
+    expect process.wait_for_exit(1s) == 3 and process.stdout() == ""
+    expect process.stderr().count("skipped line") == 3
+    expect status() == "scans kept: 0, parcels parked: 0\n"
+  })
+}
+
+test "a whole pair, U+FFFD, an escaped backslash and half a pair in an extra field are accepted" {
+  noted = arrival("P1").replace(`}`, `,"note":"\ud83d"}`)
+  (input, id) = each(
+    (arrival(`P\ud83d\udce6`), "f44d47dccfc9992d9e5da16a070b5e2b"),
+    (arrival(`P\ufffd`), "a16cadf319c0803ea0b6fed6feeeb941"),
+    (arrival(`P\\udce9`), "806dd246577b6e61f98b486a874229ed"),
+    (noted, "06673feb41940880bbc12f043aaf3149"),
+  )
+  at_depot(() => {
+    body = json.object().put("accepted", id).finish()
+    scenarios.set_peer_behavior("tracking", scenarios.Behavior { response: :status(200), body })
+    result = run_command(run_arguments(), input)
+    expect result.exit_code == 0 and result.stderr.contains("scans delivered: 1,")
+  })
+}
+
 test "input that breaks is reported by the exit code, and what came before it is forwarded" {
   at_depot(() => {
     Stdin.read.answer_next(:ok(copy lines("a1 a2").bytes))
