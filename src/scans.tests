@@ -39,3 +39,43 @@ test "what's sent says what the scanner said" (parcel: Name, event: Event, place
   // A scan that couldn't be saved is printed in this form, and keeps its identifier when fed in.
   expect json.encode(parse(sent)) == sent
 }
+
+// The pieces that a JSON string is drawn from.
+table Piece   | written: Str {
+  high        | `\ud83d`
+  upper_high  | `\uD83D`
+  low         | `\udce6`
+  replacement | `\ufffd`
+  backslash   | `\\`
+  letters     | `udce6`
+}
+
+// What the pieces say, or none if one is half a pair.
+fn meaning(pieces: [Piece]) -> Text? {
+  match pieces {
+    [] => ""
+    [:high | :upper_high, :low, ..] => "\u{1f4e6}" + try meaning(pieces[2..])
+    [:replacement, ..] => "\u{fffd}" + try meaning(pieces[1..])
+    [:backslash, ..] => "\\" + try meaning(pieces[1..])
+    [:letters, ..] => "udce6" + try meaning(pieces[1..])
+    else => none
+  }
+}
+
+test "a parcel or a place is read just as it was written, or its line is refused" (
+  pieces: List<Piece>,
+) {
+  written = pieces.map(piece => piece.written).join("")
+  in_parcel = arrival.replace("P1", "P{written}")
+  in_place = arrival.replace("dock 3", "dock{written}")
+  if meaning(pieces) is some(text) {
+    expect parse(in_parcel).parcel == "P{text}" and parse(in_place).place == "dock{text}"
+  } else {
+    expect parse(in_parcel) fails json.Error { path: "parcel", .. }
+    expect parse(in_place) fails json.Error { path: "place", .. }
+  }
+
+  // An extra field can have anything.
+  extra = `,"TEXT":{"parcel":"TEXT"},"note":"TEXT"}`.replace("TEXT", written)
+  expect parse(arrival.replace(`}`, extra)) == parse(arrival)
+}
