@@ -23,7 +23,9 @@ kill $!
 ```
 
 Each line of input is one scan. `event` is `arrival`, `sorting` or `departure`, and `time` is in
-RFC 3339. `--senders N` sets how many calls may be in flight, which is 8 by default.
+RFC 3339. A line whose parcel or place has an unpaired surrogate escape, such as `\udce9`, isn't a
+scan, and is logged and skipped. `--senders N` sets how many calls may be in flight, which is 8 by
+default.
 
 `run` stops at SIGTERM, SIGINT or SIGHUP, or once its input has ended and all that's left is parked.
 Each scan is saved as it's read, so a kill or a power cut only loses input that the worker was

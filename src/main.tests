@@ -295,6 +295,7 @@ test "a line whose parcel or place has half a surrogate pair is skipped" {
     process.close_input()
     expect process.wait_for_exit(1s) == 3 and process.stdout() == ""
     expect process.stderr().count("skipped line") == 3
+    expect process.stderr().contains(`skipped line 3 ("place": has an unpaired surrogate escape)`)
     expect status() == "scans kept: 0, parcels parked: 0\n"
   })
 }

@@ -22,7 +22,27 @@ data Reading is Json { parcel: Name, event: Event, place: Name, time: time.Times
 
 // Reads one line of input. The identifier depends only on what the scan says, so input can safely
 // be fed in again after a crash.
-pub fn parse(line: [u8]) -> Scan { identify(json.decode<Reading>(line)) }
+pub fn parse(line: [u8]) -> Scan {
+  reading = json.decode<Reading>(line)
+
+  // Half a surrogate pair is decoded as U+FFFD, so different names could be taken for the same.
+  if json.has_lone_surrogate(line) {
+    written = json.decode<WrittenNames>(line)
+    check_surrogates("parcel", written.parcel)
+    check_surrogates("place", written.place)
+  }
+
+  identify(reading)
+}
+
+data WrittenNames is Json { parcel: json.RawJson, place: json.RawJson }
+
+fn check_surrogates(field: Str, written: json.RawJson) {
+  if json.has_lone_surrogate(written.text()) {
+    refusal = json.Error { path: field, reason: "has an unpaired surrogate escape" }
+    fail refusal.with_logged_path("{field}")
+  }
+}
 
 // What the operator wants a scan to say instead. A field that's none stays as it is.
 pub data Correction { place: Name? = none, event: Event? = none, time: time.Timestamp? = none }
