@@ -134,6 +134,28 @@ test "release --all requests every parked parcel, and fails if there's none" {
   })
 }
 
+test "an option that's given twice is refused, and nothing is done" {
+  (arguments, option) = each(
+    ("drop --at belt7 --at g9", "--at"),
+    ("drop --reason closed --reason=closed", "--reason"),
+    ("release --all --all", "--all"),
+    ("correct a --place dock --place dock", "--place"),
+    ("correct --event arrival a --event departure", "--event"),
+    ("correct a --time 2027-01-06T08:00:00Z --time 2027-01-06T08:00:00Z", "--time"),
+    ("status --at g9 --at g9", "--at"),
+    ("history --state state", "--state"),
+    ("run --url URL --senders 2 --senders=2", "--senders"),
+    ("run --url URL --url URL", "--url"),
+  )
+  at_depot(() => {
+    park(lines("a", "belt7") + lines("b", "g9"), "belt7 g9", "closed")
+    before = status()
+    result = command(arguments.replace("URL", peer_address("tracking")))
+    expect result.exit_code == 2 and result.stdout == ""
+    expect result.stderr.contains("{option} was given twice") and status() == before
+  })
+}
+
 test "parcels have to be chosen in exactly one way" {
   at_depot(() => {
     park(lines("a", "belt"), "belt")
