@@ -39,7 +39,7 @@ can lose scans with no error.**
 |-|-|
 | 0 | Done, or stopped by a signal with everything saved |
 | 1 | The state folder or the input can't be used, a named parcel isn't parked, none was chosen, or a correction would change nothing |
-| 2 | A bad option |
+| 2 | A bad option, or one other than `--rename` that's given twice |
 | 3 | The input ended, but a parcel is parked or a line wasn't a scan |
 
 ## Parked parcels

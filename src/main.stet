@@ -187,7 +187,21 @@ fn perform(folder: Path, command: Command) -> u8 {
   0
 }
 
+fn read_options() -> Options {
+  options = cli.read<Options>("forwarder", reject_repeats: true)
+
+  // That lets a flag be repeated. A List would count them, but --help would then say that it can
+  // be.
+  words = Env.args()
+  end = words.find_where(word => word == "--") else words.size
+  if options.command is :release(_, _, _) and words[..end].count(word => word == "--all") > 1 {
+    fail invalid("--all was given twice")
+  }
+
+  options
+}
+
 fn main() -> u8 {
-  options = cli.read<Options>("forwarder") catch e { return cli.report(e) }
+  options = read_options() catch e { return cli.report(e) }
   perform(options.state.path(), options.command) catch e { io.report(failed, "forwarder: {e}") }
 }

@@ -156,6 +156,13 @@ test "an option that's given twice is refused, and nothing is done" {
   })
 }
 
+test "a parcel that's named like an option isn't taken for a repeat of it" {
+  at_depot(() => {
+    park(lines("--all", "belt"), "belt")
+    expect command("release -- --all --all").exit_code == 0
+  })
+}
+
 test "parcels have to be chosen in exactly one way" {
   at_depot(() => {
     park(lines("a", "belt"), "belt")
