@@ -28,17 +28,31 @@ scan, and is logged and skipped. `--senders N` sets how many calls may be in fli
 default.
 
 `run` stops at SIGTERM, SIGINT or SIGHUP, or once its input has ended and all that's left is parked.
-Each scan is saved as it's read, so a kill or a power cut only loses input that the worker was
-still taking in. Input can safely be fed in again, since a scan's identifier is a hash of what it
-says.
+Each scan is saved as it's read, during a stop too, so a kill, a second Ctrl-C or a power cut only
+loses input that the worker was still taking in. Input can safely be fed in again, since a scan's
+identifier is a hash of what it says.
+
+**A stop can leave unread lines in a busy pipe,** and still exit with 0. The log gives the last line
+that was read, and later ones have to be fed in again unless the next start reads the same pipe.
+
+A stop in the middle of a line saves that half for the next start. **Input that starts mid-line can
+be joined to another line's saved half,** and make a scan that never happened. So begin any new
+input with a whole line.
 
 To move or back up the state folder, stop the worker and copy the folder whole. **An incomplete copy
 can lose scans with no error.**
 
+As a run ends, it reads its state back. If the folder no longer has what was saved, the worker logs
+that, and prints every scan that it holds on standard output, parked ones too, as input for the next
+start. It then ends by its signal, or with 1 if none came. Its last message counts those scans. If
+there are more lines, a failed save had printed the first ones, so leave those out. **The worker may
+not notice any sooner, and doesn't restore the folder, the rejections or the history.** A kill
+before then loses the scans.
+
 | Exit code | Meaning |
 |-|-|
 | 0 | Done, or stopped by a signal with everything saved |
-| 1 | The state folder or the input can't be used, a named parcel isn't parked, none was chosen, or a correction would change nothing |
+| 1 | The state folder or the input can't be used, the folder has lost what was saved, a named parcel isn't parked, none was chosen, or a correction would change nothing |
 | 2 | A bad option, or one other than `--rename` that's given twice |
 | 3 | The input ended, but a parcel is parked or a line wasn't a scan |
 
@@ -130,8 +144,9 @@ Order and parking (src/dispatch.stet, src/backlog.stet):
   front, unchanged, when its call is acknowledged. An answer, a release or a withdrawal for one
   parcel changes no other's scans.
 - An outage leaves the backlog as it was, so only rejections can park a parcel. An answer counts as
-  an acknowledgment or a rejection exactly when the table above says so (src/tracking.stet). That
-  it takes three rejections, and that the reason that's kept is the service's, are only tested.
+  an acknowledgment or a rejection exactly when it has the status in the table above, and its text
+  decodes as a verdict that names the scan (src/tracking.stet). Turning its bytes into text, that
+  any reason will do, which reason is kept, and that it takes three rejections are only tested.
 - A parked parcel stays parked until it's released or its rejected scan is withdrawn.
 
 Requests and withdrawals (src/operator.stet, src/choice.stet, src/worker.stet, src/backlog.stet):
@@ -200,8 +215,11 @@ Saving (src/worker.stet, src/journal.stet, src/backlog.stet):
   that line, and joining it to its other half, are only tested.
 - These proofs stop at Stet's server/wal. That each listed change is written to it, and that a start
   gets every record back in order, is only tested.
-- A shutdown doesn't check that earlier saves are still there. **If the journal is removed or
-  replaced while the worker runs, scans can be lost even though it exits with 0** (REVIEWS.md).
+- The worker only waits for more input when no change is unsaved or, in a stop, when it has counted
+  every unsaved one as printed. The printing itself is only tested.
+- Every shutdown checks the folder: it only succeeds if it has read the journal back, and found just
+  the backlog that's in memory. That an untouched folder passes, and that the scans are printed if
+  it doesn't, are only tested.
 
 Given how the input ended, whether a signal came, and the counts of parked parcels and skipped
 lines, a run chooses the right exit code (src/main.stet). That those facts are right, that it then
@@ -213,18 +231,19 @@ That they leave other people's files alone is only tested.
 **Checked as it runs:** that an answer is for a parcel with a call in flight, and that the queues
 have room. If one failed, the worker would panic, and the next start would resume from the journal.
 
-**Only tested,** besides what's named above: reading scans and making their identifiers, how the
-waits grow, the 10 s limit, signals, what `status` and `history` print, the log, and printing the
-scans that can't be saved.
+**Only tested,** besides what's named above: reading scans and making their identifiers, refusing
+repeated options, how the waits grow, the 10 s limit, signals, what `status` and `history` print,
+the log, and printing the scans that can't be saved.
 - src/main.tests runs the whole program against a fake service, with simulated outages, kills, power
-  cuts and failing disks.
+  cuts, failing disks and journals that are changed under the worker.
 - src/operator.tests does the same for `drop`, `correct`, `history` and `--rename`. It also races a
   command with the worker, and with another command, at each file operation.
 - src/journal.tests aims those machine faults at a compaction, and compacts under a reader at each
   of its file operations. It uses a small program in place of the worker, which only compacts after
   4 MiB.
 - test/run.py runs the built program with real signals, compactions, a save that fails, a pipe that
-  outlives a worker, a release whose output is lost and a backlog of 40,000 scans.
+  outlives a worker, a release whose output is lost, too few file descriptors, and backlogs of
+  40,000 scans, one of which loses its folder.
 - test/corrections.py corrects 2,000 parcels, kills the worker twice, and compares `history` after
   100,000 more scans.
 - test/renames.py renames places for 5,000 parcels, restarts the worker, and feeds them in again.

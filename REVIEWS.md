@@ -1,4 +1,5 @@
 # Reviews
+Both bugs below have since been fixed, as have items 8, 15 and 17, and item 2's null reason.
 
 ## 2027-01-06, at 30054ee
 One bug was found. Everything here was seen in the built program, against a stand-in service.
