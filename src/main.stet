@@ -190,8 +190,7 @@ fn perform(folder: Path, command: Command) -> u8 {
 fn read_options() -> Options {
   options = cli.read<Options>("forwarder", reject_repeats: true)
 
-  // That lets a flag be repeated. A List would count them, but --help would then say that it can
-  // be.
+  // `reject_repeats` doesn't cover flags, and --help would call a List of them repeatable.
   words = Env.args()
   end = words.find_where(word => word == "--") else words.size
   if options.command is :release(_, _, _) and words[..end].count(word => word == "--all") > 1 {

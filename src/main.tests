@@ -1146,6 +1146,21 @@ test "scans that can't be saved at shutdown are printed, ready to be fed in agai
   })
 }
 
+test "a stop on a failing disk doesn't print the scans that were saved before" {
+  at_depot(() => {
+    set_peer("tracking", :down)
+    process = start_worker("a1")
+    wait(1s)
+    set_disk_fault(each(:full, :error))
+    process.type_text(lines("a2"))
+    wait(each(1ms, 5s))
+    process.type_text(lines("a3"))
+    process.signal(:term)
+    expect process.wait_for_exit(1s) == 143 and not process.stderr().contains("no longer")
+    expect process.stdout().lines().map(printed => scans.parse(printed).place) == ["a2", "a3"]
+  })
+}
+
 test "a stop is a success if the disk has room again by its last save" {
   at_depot(() => {
     process = start_worker("")
