@@ -342,6 +342,15 @@ test "bad options are refused" {
   })
 }
 
+test "there may be a thousand senders, and no more" {
+  at_depot(() => {
+    refusal = run_command("{run_arguments()} --senders 1001")
+    expect refusal.exit_code == 2 and refusal.stdout == "" and refusal.stderr.contains("senders")
+    result = run_command("{run_arguments()} --senders 1000", input: "\n \t\r\n\n")
+    expect result.exit_code == 0 and result.stdout == ""
+  })
+}
+
 // ## Failing scans
 
 const server_error = FakeResponse { status: 500 }
@@ -569,6 +578,28 @@ test "half a line that an earlier version saved is dropped if a bad line follows
     write_file("state/unfinished-line", `{"parcel":"A","event":"sorting`)
     result = run_command(run_arguments(), input: "not a scan\n")
     expect result.exit_code == 3 and result.stdout == "" and result.stderr.contains("dropped")
+  })
+}
+
+test "the saved pieces of a line outlast a run with no input, and are dropped at a blank line" {
+  at_depot(() => {
+    write_file("state/unfinished-line", "\{\"parcel\":\"LEFT\nOVER")
+    idle = forward("")
+    expect idle.exit_code == 0 and idle.stdout == ""
+    result = run_command(run_arguments(), input: "\n")
+    expect result.exit_code == 0 and result.stdout == "" and result.stderr.contains("LEFTOVER")
+    expect read_file("state/unfinished-line") is none
+  })
+}
+
+test "the pieces of a line are saved with a newline between them" {
+  (pieces, saved) = each(
+    ((`{"par`, `cel":`), `{"par` + "\n" + `cel":`),
+    ((`{"previous":`, lines("b1").trim()), `{"previous":{}`),
+  )
+  at_depot(() => {
+    forward_across_restarts([pieces.0.bytes, pieces.1.bytes])
+    expect read_file("state/unfinished-line") == saved
   })
 }
 

@@ -176,6 +176,20 @@ test "parcels have to be chosen in exactly one way" {
   })
 }
 
+test "a request that's refused says why, and prints nothing" {
+  (arguments, code, word) = each(
+    ("release --all", 1, "chosen"),
+    ("drop --at belt7 P1", 2, "choose"),
+    ("correct P1", 2, "--place"),
+    ("correct --at belt7 P1", 2, "--place"),
+  )
+  at_depot(() => {
+    expect forward().exit_code == 0
+    result = command(arguments)
+    expect result.exit_code == code and result.stdout == "" and result.stderr.contains(word)
+  })
+}
+
 // ## Dropping
 
 test "a drop replaces a waiting release, and takes out every copy of the rejected scan" {
