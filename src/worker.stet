@@ -5,7 +5,6 @@ import backoff
 import client
 import error
 import io
-import json
 import queue
 import tasks
 import ./backlog { Change }
@@ -14,6 +13,7 @@ import ./half_line
 import ./intake { Intake }
 import ./journal { Journal }
 import ./outages { OutageLog }
+import ./printout { Printout }
 import ./renames { Renames }
 import ./requests { Request }
 import ./scans { Scan }
@@ -37,12 +37,11 @@ type Worker {
   renames: Renames,
   logged_renames: Set<Text> = Set(),  // by old place
   delivered: Int = 0,
-  printed_changes: Size = 0,  // how many of the unsaved changes a stop has printed the scans of
-  has_printed_saved_scans: Bool = false,
   next_request_check: MonotonicTime = MonotonicTime.distant_past(),
   is_locked_out: Bool = false,    // whether a command kept it from its last check for requests
   request_lock: io.Lock? = none,  // held until the requests that were taken have been saved
   outages: OutageLog = OutageLog.new(),
+  printout: Printout? = none,  // none until a save has failed during the stop
 }
   claim identical(@journal.saved, @dispatcher.saved)
 

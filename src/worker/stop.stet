@@ -25,13 +25,20 @@ fn Worker.shut_down(edit self) {
   @take_answers()
   @read_last_input()
   @save_or_print()
-  @save() catch e {
-    @check_folder()
-    fail e
+  save_failure = @try_to_save()  // If the scans were printed, the disk gets one last try.
+
+  // A lost folder is the worse failure, so it's looked for even if that save failed.
+  if not @is_folder_intact() {
+    if @printout?.scope is not :all_scans {
+      @printout = printout.print_all(@dispatcher.backlog, @dispatcher.unsaved)
+    }
+
+    count = @dispatcher.backlog.scan_count()
+    fail error.other("the journal is lost or changed. Scans held, and printed last: {count}")
   }
 
-  @check_folder()
-  if @printed_changes > 0 {
+  if save_failure is some(failure) { fail failure }
+  if @printout is not none {
     Log.line("saving works again, so the printed scans are kept too")
   }
 
@@ -66,7 +73,7 @@ fn Worker.read_last_input(edit self) {
 }
 
 fn Worker.wait_for_last_input(self, max_bytes: Int) -> Stdin.read {
-  proved require @dispatcher.unsaved.size == @printed_changes
+  proved require @is_all_saved_or_printed()
 
   tasks.limit_waits(quiet_time, () => Stdin.read(max_bytes))
 }
@@ -74,20 +81,25 @@ fn Worker.wait_for_last_input(self, max_bytes: Int) -> Stdin.read {
 // A stop can't wait for the disk. Once a save has failed, it prints each scan before it reads on,
 // and only tries the disk again at its end.
 fn Worker.save_or_print(edit self) {
-  claim @dispatcher.unsaved.size == @printed_changes
+  claim @is_all_saved_or_printed()
 
-  if @printed_changes > 0 { return @print_unsaved_scans() }
+  if edit @printout is some(printed) { return printed.catch_up(@dispatcher.unsaved) }
   @save() catch _ {
-    if @is_folder_intact() { @print_unsaved_scans() } else { @print_all_scans() }
+    @printout = if @is_folder_intact() {
+      printout.print_unsaved(@dispatcher.unsaved)
+    } else {
+      printout.print_all(@dispatcher.backlog, @dispatcher.unsaved)
+    }
   }
 }
 
-// Prints every scan and fails, if someone has removed or replaced what was saved.
-fn Worker.check_folder(edit self) {
-  if @is_folder_intact() { return }
-  if not @has_printed_saved_scans { @print_all_scans() }
-  count = @dispatcher.backlog.scan_count()
-  fail error.other("the journal is lost or changed. Scans held, and printed last: {count}")
+spec fn Worker.is_all_saved_or_printed(self) -> Bool {
+  @dispatcher.unsaved.size == (@printout?.changes else 0)
+}
+
+fn Worker.try_to_save(edit self) -> error.Error? {
+  @save() catch e { return e }
+  none
 }
 
 // Whether all that the next start would miss is the unsaved changes.
@@ -97,35 +109,14 @@ fn Worker.is_folder_intact(self) -> Bool {
     return false
   }
 
+  // `shut_down` claims that the journal itself matches the backlog once all is saved. To prove
+  // that, the invariant says that `found` is still what was read if there's no change to apply.
   spec on_disk = found
-  for at, change in @dispatcher.unsaved {
-    invariant at > 0 or identical(found, on_disk)
+  for applied, change in @dispatcher.unsaved {
+    invariant if applied == 0 { identical(found, on_disk) }
 
     if not found.apply(change) { return false }
   }
 
   found == @dispatcher.backlog
-}
-
-fn Worker.print_all_scans(edit self) {
-  Log.line("the state folder no longer has what was saved, so all scans follow on standard output")
-  for _, lane in @dispatcher.backlog.lanes {
-    for scan in lane.scans { Console.print(json.encode(scan)) }
-  }
-
-  @has_printed_saved_scans = true
-  @printed_changes = @dispatcher.unsaved.size
-}
-
-// The last resort. What's printed is valid input for the next start.
-fn Worker.print_unsaved_scans(edit self) {
-  if @printed_changes == 0 {
-    Log.line("the last save failed, so any scans that weren't saved follow on standard output")
-  }
-
-  for change in @dispatcher.unsaved[@printed_changes..] {
-    if change is :added(scan) { Console.print(json.encode(scan)) }
-  }
-
-  @printed_changes = @dispatcher.unsaved.size
 }
