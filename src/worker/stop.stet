@@ -1,9 +1,10 @@
 // How a run ends: it reads the last input, saves, and checks that the folder has what was saved.
 part of worker
 
-// At shutdown, input is read until it has been quiet for a moment, but not for long.
+// A stop reads input until it's quiet, but in case it never is, each stage has a time limit.
 const quiet_time = 100ms
-const last_reading_time = 1s
+const bulk_reading_time = 1s
+const line_finishing_time = 1s
 
 // Scans that were in flight are on disk already. What's left to save is the last answers, and the
 // input that's still in the pipe, which would be lost with the process.
@@ -45,31 +46,36 @@ fn Worker.shut_down(edit self) {
   half_line.save(@folder, @intake.half_line)
 }
 
-// If input keeps coming, this stops exactly at the end of a line, so that the next reader of the
-// same pipe or file starts with a whole one. Input that ends now may have been cut off by the same
-// stop, so its last line is kept as unfinished.
+// Reads in bulk for a while, and then to the end of the line if input is still coming. Input that
+// ends now may have been cut off by the same stop, so its last line is kept as unfinished.
 fn Worker.read_last_input(edit self) {
   claim @intake.state is not :open
 
-  start = Clock.monotonic()
-  var line_deadline = MonotonicTime.distant_future()
-  while @intake.state is :open {
-    now = Clock.monotonic()
-    is_late = now - start >= last_reading_time
-    if is_late and (not @intake.is_mid_line or now >= line_deadline) { break }
-
-    // However slow this is, a read follows it, and the last line still gets its time.
-    @save_or_print()
-    if is_late {
-      line_deadline = min(line_deadline, Clock.monotonic() + last_reading_time)
-    }
-
-    input = @wait_for_last_input(if is_late { 1 } else { chunk_bytes })
-    if input is :timed_out | :canceled | :closed { break }
-    @take_input(input)
-  }
-
+  deadline = Clock.monotonic() + bulk_reading_time
+  var is_flowing = @intake.state is :open
+  while is_flowing and Clock.monotonic() < deadline { is_flowing = @read_more(chunk_bytes) }
+  if is_flowing and @intake.is_mid_line { @finish_last_line() }
   if @intake.state is :open { @stop_input() }
+}
+
+// Reads a byte at a time, so that the next reader of the same pipe or file starts with a whole
+// line.
+fn Worker.finish_last_line(edit self) {
+  @save_or_print()  // This comes first, so that a slow disk can't use up the line's time.
+  deadline = Clock.monotonic() + line_finishing_time
+  while @read_more(max_bytes: 1) {
+    if not @intake.is_mid_line or Clock.monotonic() >= deadline { return }
+  }
+}
+
+// Makes the earlier scans safe from a kill, and reads once. Returns false if the input is quiet or
+// over.
+fn Worker.read_more(edit self, max_bytes: Int) -> Bool {
+  @save_or_print()
+  input = @wait_for_last_input(max_bytes)
+  if input is :timed_out | :canceled | :closed { return false }
+  @take_input(input)
+  @intake.state is :open
 }
 
 fn Worker.wait_for_last_input(self, max_bytes: Int) -> Stdin.read {
