@@ -12,7 +12,7 @@ import server/scenarios {
 }
 import ./journal
 import ./requests
-import ./samples { line }
+import ./samples { line, line_at, lines }
 import ./scans
 
 with scenarios, Peers = Tracker {}
@@ -63,11 +63,6 @@ fn calls_with(name: Str) -> Int { Peers.calls.count(call => call == name) }
 fn at_depot(scene: fn()) {
   _ = peer_address("tracking")
   scenarios.run(main, autostart: false, scene)
-}
-
-// The input for scans such as "a1 b1 a2".
-fn lines(names: Str) -> Text {
-  names.words().map(name => line(name[..1], name[1..].to_int() else panic("no number"))).join("")
 }
 
 fn run_arguments() -> Text { "run --state state --url {peer_address("tracking")}" }
@@ -271,8 +266,8 @@ test "a bad line is reported, and the rest are forwarded" {
 
 test "a line with an impossible time is skipped, and parks nothing" {
   at_depot(() => {
-    input = `{"parcel":"P1","event":"arrival","place":"dock 3","time":"2027-02-30T08:00:00Z"}`
-    result = run_command(run_arguments(), input: input + "\n")
+    input = line_at("P1", "dock 3", "arrival", "2027-02-30T08:00:00Z")
+    result = run_command(run_arguments(), input)
     expect result.exit_code == 3 and result.stdout == "" and result.stderr.contains("skipped")
     expect run_command("status --state state")
       == CommandResult { stdout: "scans kept: 0, parcels parked: 0\n" }
@@ -281,17 +276,16 @@ test "a line with an impossible time is skipped, and parks nothing" {
   })
 }
 
-// The parcel and the place go into the line as they are, so they can have JSON's escapes.
-fn arrival(parcel: Str, place: Str = "dock 3") -> Text {
-  start = `{"parcel":"` + parcel + `","event":"arrival","place":"` + place
-  start + `","time":"2027-01-06T08:00:00Z"}` + "\n"
-}
+fn first_arrival() -> Text { line_at("P1", "dock 3", "arrival", "2027-01-06T08:00:00Z") }
 
 test "a line whose parcel or place has half a surrogate pair is skipped" {
   at_depot(() => {
     set_peer("tracking", :down, optional: true)
     process = start_worker("")
-    process.type_text(arrival(`P\udce9`) + arrival(`P\udce8`) + arrival("P1", `dock \ud83d`))
+    for (name, escaped) in [("P1", `P\udce9`), ("P1", `P\udce8`), ("dock 3", `dock \ud83d`)] {
+      process.type_text(first_arrival().replace(name, escaped))
+    }
+
     process.close_input()
     expect process.wait_for_exit(1s) == 3 and process.stdout() == ""
     expect process.stderr().count("skipped line") == 3
@@ -301,13 +295,13 @@ test "a line whose parcel or place has half a surrogate pair is skipped" {
 }
 
 test "a whole pair, U+FFFD, an escaped backslash and half a pair in an extra field are accepted" {
-  noted = arrival("P1").replace(`}`, `,"note":"\ud83d"}`)
-  (input, id) = each(
-    (arrival(`P\ud83d\udce6`), "f44d47dccfc9992d9e5da16a070b5e2b"),
-    (arrival(`P\ufffd`), "a16cadf319c0803ea0b6fed6feeeb941"),
-    (arrival(`P\\udce9`), "806dd246577b6e61f98b486a874229ed"),
-    (noted, "06673feb41940880bbc12f043aaf3149"),
+  (plain, escaped, id) = each(
+    ("P1", `P\ud83d\udce6`, "f44d47dccfc9992d9e5da16a070b5e2b"),
+    ("P1", `P\ufffd`, "a16cadf319c0803ea0b6fed6feeeb941"),
+    ("P1", `P\\udce9`, "806dd246577b6e61f98b486a874229ed"),
+    (`}`, `,"note":"\ud83d"}`, "06673feb41940880bbc12f043aaf3149"),
   )
+  input = first_arrival().replace(plain, escaped)
   at_depot(() => {
     body = json.object().put("accepted", id).finish()
     scenarios.set_peer_behavior("tracking", scenarios.Behavior { response: :status(200), body })

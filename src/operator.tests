@@ -12,6 +12,7 @@ import server/scenarios {
   write_file,
 }
 import ./main as program
+import ./samples { line_at, lines_at }
 import ./scans
 
 with scenarios, Peers = Tracker {}
@@ -41,16 +42,6 @@ fn at_depot(scene: fn()) {
   scenarios.run(program.main, autostart: false, scene)
 }
 
-// The input for a parcel's scans at these places, such as "dock belt".
-fn lines(parcel: Str, places: Str) -> Text {
-  places.words()
-    .map(place => {
-      fields = json.object().put("parcel", parcel).put("event", "sorting").put("place", place)
-      fields.put("time", "2027-03-01T08:00:00Z").finish() + "\n"
-    })
-    .join("")
-}
-
 fn run_arguments() -> Text { "run --state state --url {peer_address("tracking")}" }
 
 fn forward(input: Str = "", options: Str = "") -> CommandResult {
@@ -68,7 +59,7 @@ fn history() -> List<HistoryLine> {
 
 fn delivered() -> Text { Peers.delivered.join(" ") }
 
-fn id_of(parcel: Str, place: Str) -> Text { scans.parse(lines(parcel, place)).id }
+fn id_of(parcel: Str, place: Str) -> Text { scans.parse(lines_at(parcel, place)).id }
 
 // Starts a worker whose input stays open.
 fn start_worker() -> HostProcess { start_command(run_arguments()) }
@@ -88,8 +79,12 @@ fn park(input: Str, places: Str, reason: Str = "unknown place") {
 // ## Choosing many
 
 fn park_five() {
-  park(lines("d", "belt dock") + lines("b", "belt") + lines("e", "belt7"), "belt belt7", "closed")
-  park(lines("c", "dock belt") + lines("a", "gate belt"), "dock belt", "unknown")
+  park(
+    lines_at("d", "belt dock") + lines_at("b", "belt") + lines_at("e", "belt7"),
+    "belt belt7",
+    "closed",
+  )
+  park(lines_at("c", "dock belt") + lines_at("a", "gate belt"), "dock belt", "unknown")
 }
 
 fn parcels_in(report: Str) -> Text {
@@ -148,7 +143,7 @@ test "an option that's given twice is refused, and nothing is done" {
     ("run --url URL --url URL", "--url"),
   )
   at_depot(() => {
-    park(lines("a", "belt7") + lines("b", "g9"), "belt7 g9", "closed")
+    park(lines_at("a", "belt7") + lines_at("b", "g9"), "belt7 g9", "closed")
     before = status()
     result = command(arguments.replace("URL", peer_address("tracking")))
     expect result.exit_code == 2 and result.stdout == ""
@@ -158,14 +153,14 @@ test "an option that's given twice is refused, and nothing is done" {
 
 test "a parcel that's named like an option isn't taken for a repeat of it" {
   at_depot(() => {
-    park(lines("--all", "belt"), "belt")
+    park(lines_at("--all", "belt"), "belt")
     expect command("release -- --all --all").exit_code == 0
   })
 }
 
 test "parcels have to be chosen in exactly one way" {
   at_depot(() => {
-    park(lines("a", "belt"), "belt")
+    park(lines_at("a", "belt"), "belt")
     for options in [
       "", "a --at belt", "a --reason x", "a --all", "--all --at belt", "--all --reason x",
     ] {
@@ -194,7 +189,7 @@ test "a request that's refused says why, and prints nothing" {
 
 test "a drop replaces a waiting release, and takes out every copy of the rejected scan" {
   at_depot(() => {
-    park(lines("P", "1 2 3 1 2 3"), "2")
+    park(lines_at("P", "1 2 3 1 2 3"), "2")
     expect status().contains("holding 5\n") and command("release P").exit_code == 0
     expect command("drop P") == CommandResult { stdout: "drop requested for P\n" }
     expect status().contains("holding 5 (drop requested)\n")
@@ -209,7 +204,7 @@ test "a drop replaces a waiting release, and takes out every copy of the rejecte
 
 test "a release replaces a waiting drop" {
   at_depot(() => {
-    park(lines("P", "1 2"), "1")
+    park(lines_at("P", "1 2"), "1")
     expect command("drop P").exit_code == 0 and command("release P").exit_code == 0
     expect status().contains("(release requested)")
     Peers.reasons.clear()
@@ -219,7 +214,7 @@ test "a release replaces a waiting drop" {
 
 test "a running worker drops a parcel's only scan, and ignores it from then on" {
   at_depot(() => {
-    park(lines("P", "1") + lines("Q", "1"), "1")
+    park(lines_at("P", "1") + lines_at("Q", "1"), "1")
     process = start_worker()
     wait(10s)
     expect command("drop {id_of("P", "1")}").exit_code == 0
@@ -228,12 +223,12 @@ test "a running worker drops a parcel's only scan, and ignores it from then on" 
 
     Peers.reasons.clear()
     expect command("release Q").exit_code == 0
-    process.type_text(lines("P", "1 2"))
+    process.type_text(lines_at("P", "1 2"))
     wait(2s)
     process.close_input()
     expect process.wait_for_exit(1s) == 0 and Peers.delivered.sorted() == ["1", "2"]
 
-    result = forward(lines("P", "1"))
+    result = forward(lines_at("P", "1"))
     expect result.exit_code == 0 and result.stderr.contains("lines skipped: 0")
     expect result.stderr.contains("ignored P: scan {id_of("P", "1")} was withdrawn\n")
     expect Peers.delivered.size == 2
@@ -242,7 +237,7 @@ test "a running worker drops a parcel's only scan, and ignores it from then on" 
 
 test "drop requests nothing unless it has parcels, and each is parked" {
   at_depot(() => {
-    park(lines("P", "1") + lines("Q", "2"), "1")
+    park(lines_at("P", "1") + lines_at("Q", "2"), "1")
     expect command("drop P Q") == CommandResult {
       exit_code: 1,
       stderr: "forwarder: parcel Q isn't parked, so nothing was dropped\n",
@@ -259,7 +254,7 @@ test "drop requests nothing unless it has parcels, and each is parked" {
 
 test "a drop that's left over doesn't apply to the parcel's next parking" {
   at_depot(() => {
-    park(lines("P", "1 2"), "1 2")
+    park(lines_at("P", "1 2"), "1 2")
     path = request_file("P")
     expect command("drop P").exit_code == 0
     contents = read_file(path) else panic("it was requested")
@@ -273,7 +268,7 @@ test "a drop that's left over doesn't apply to the parcel's next parking" {
 
 test "a request that can't be read does nothing, holds up no other, and can be replaced" {
   at_depot(() => {
-    park(lines("P", "1 p") + lines("Q", "1 q"), "1")
+    park(lines_at("P", "1 p") + lines_at("Q", "1 q"), "1")
     write_file(request_file("P"), `"dro`)
     expect command("drop Q").exit_code == 0
     expect forward().stderr.contains("can't handle") and delivered() == "q"
@@ -340,15 +335,16 @@ test "a correction that's rejected too can be corrected back" {
 
 test "a correction replaces one that's waiting, and changes only the rejected scan" {
   at_depot(() => {
-    park(lines("P", "1 2 1") + lines("Q", "1"), "1")
+    park(lines_at("P", "1 2 1") + lines_at("Q", "1"), "1")
     expect command("correct --place 9 --at 1").stdout.lines().size == 2
     expect command("correct --event departure --time 2027-03-01T10:00:00.50+01:00 P").exit_code == 0
     Peers.reasons.clear()
     result = forward()
     expect result.exit_code == 0 and Peers.delivered.sorted() == ["1", "2", "9"]
 
-    wanted =
-      scans.parse(lines("P", "1").replace("sorting", "departure").replace("08:00:00", "09:00:00.5"))
+    wanted = scans.parse(
+      lines_at("P", "1").replace("sorting", "departure").replace("08:00:00", "09:00:00.5")
+    )
     expect Peers.bodies.has(json.encode(wanted))
     expect result.stderr.count("corrected P: scan {id_of("P", "1")} is now {wanted.id}\n") == 1
   })
@@ -362,7 +358,7 @@ test "nothing is corrected if any parcel's scan would stay the same" {
     "--time 2027-03-01T09:00:00.0+01:00 P",
   )
   at_depot(() => {
-    park(lines("P", "1") + lines("Q", "2"), "1 2", "why")
+    park(lines_at("P", "1") + lines_at("Q", "2"), "1 2", "why")
     result = command("correct {options}")
     expect result.exit_code == 1 and result.stdout == "" and result.stderr.contains("the same")
     expect not status().contains("requested")
@@ -371,7 +367,7 @@ test "nothing is corrected if any parcel's scan would stay the same" {
 
 test "correct needs something to change, and one way to choose parcels" {
   at_depot(() => {
-    park(lines("P", "1"), "1")
+    park(lines_at("P", "1"), "1")
     for options in ["P", "--at 1", "--place 2", "--place 2 --all", "--place 2 --at 1 P"] {
       expect command("correct {options}").exit_code == 2
     }
@@ -399,10 +395,10 @@ test "correct allows just the values that a line of input does" {
     ("time", "9999-12-31T23:59:59.999999999Z"),
   )
   usual = Map.of_pairs([("place", "1"), ("event", "sorting"), ("time", "2027-03-01T08:00:00Z")])
-  input = lines("P", "1").replace(json.quote(usual[field]), json.quote(value))
+  input = lines_at("P", "1").replace(json.quote(usual[field]), json.quote(value))
   wanted: Scan? = some(scans.parse(input)) catch _ { none }
   at_depot(() => {
-    park(lines("P", "1"), "1")
+    park(lines_at("P", "1"), "1")
     result = command("correct --{field}={shlex.quote(value)} P")
     expect result.exit_code == if wanted is none { 2 } else { 0 }
     Peers.reasons.clear()
@@ -414,7 +410,7 @@ test "correct allows just the values that a line of input does" {
 
 test "history gives each withdrawal once it's carried out, oldest first, while a worker runs" {
   at_depot(() => {
-    park(lines("Q", "1") + lines("P", "1"), "1", "no \"such\"\nplace")
+    park(lines_at("Q", "1") + lines_at("P", "1"), "1", "no \"such\"\nplace")
     expect command("drop Q").exit_code == 0 and command("history") == CommandResult {}
     wait(1m)
     _ = start_worker()
@@ -448,18 +444,12 @@ test "history is empty after a run with no input" {
 
 // ## Renaming
 
-// A line of input for a scan on the day of README.md's example.
-fn line_at(clock: Str, parcel: Str, event: Str, place: Str) -> Text {
-  fields = json.object().put("parcel", parcel).put("event", event).put("place", place)
-  fields.put("time", "2027-01-06T{clock}Z").finish() + "\n"
-}
-
 test "scans are renamed as they come in, and each rename is logged once" {
-  input = line_at("08:00:00", "P1", "arrival", "dock 3")
-    + line_at("08:02:00", "P1", "sorting", "belt7")
-    + line_at("08:03:00", "P1", "sorting", "Belt7")
-    + line_at("08:30:00", "P1", "departure", "g9")
-    + List.filled_by(1000, number => lines("Q{number}", "belt7")).join("")
+  input = line_at("P1", "dock 3", "arrival", "2027-01-06T08:00:00Z")
+    + line_at("P1", "belt7", "sorting", "2027-01-06T08:02:00Z")
+    + line_at("P1", "Belt7", "sorting", "2027-01-06T08:03:00Z")
+    + line_at("P1", "g9", "departure", "2027-01-06T08:30:00Z")
+    + List.filled_by(1000, number => lines_at("Q{number}", "belt7")).join("")
   at_depot(() => {
     result = forward(input, `--rename "belt7=belt 7" --rename g9=gate=9`)
     sent = Peers.bodies.map(body => json.decode<Scan>(body)).filter(scan => scan.parcel == "P1")
@@ -481,8 +471,11 @@ test "a scan that's already held keeps its place" {
   at_depot(() => {
     park(first_parcel + second_parcel, "nowhere")
     option = `--rename "nowhere=dock 3"`
-    expect sent_by_a_run(exit_code: 3, line_at("08:00:05", "P3", "arrival", "nowhere"), option)
-      == ["16d9a8ed643a672460e4f7255220a239"]
+    expect sent_by_a_run(
+      exit_code: 3,
+      line_at("P3", "nowhere", "arrival", "2027-01-06T08:00:05Z"),
+      option,
+    ) == ["16d9a8ed643a672460e4f7255220a239"]
     report = command("status --at nowhere").stdout
     expect report.contains("parked P2") and report.contains("holding 2\n")
 
@@ -496,7 +489,7 @@ test "a renamed scan is parked and corrected under its new place" {
   renamed_id = "8bd6bb082b1f62480538e975afa48375"
   at_depot(() => {
     Peers.reasons["nowhere"] = "unknown place"
-    input = line_at("08:02:00", "P1", "sorting", "belt7")
+    input = line_at("P1", "belt7", "sorting", "2027-01-06T08:02:00Z")
     expect sent_by_a_run(exit_code: 3, input, "--rename belt7=nowhere")
       == [renamed_id, renamed_id, renamed_id]
     expect command("status --at nowhere").stdout.contains("parked P1")
@@ -511,19 +504,19 @@ test "a renamed scan is parked and corrected under its new place" {
 
 test "each start renames only what it's told to, and logs only what it renames" {
   at_depot(() => {
-    expect not forward(lines("P", "1"), "--rename 2=9").stderr.contains("renaming")
+    expect not forward(lines_at("P", "1"), "--rename 2=9").stderr.contains("renaming")
     for parcel in ["Q", "R"] {
-      expect forward(lines(parcel, "2"), "--rename 2=9").stderr.contains("renaming 2 to 9\n")
+      expect forward(lines_at(parcel, "2"), "--rename 2=9").stderr.contains("renaming 2 to 9\n")
     }
 
-    expect forward(lines("S", "2")).exit_code == 0 and delivered() == "1 9 9 2"
+    expect forward(lines_at("S", "2")).exit_code == 0 and delivered() == "1 9 9 2"
   })
 }
 
 test "a correction's place isn't renamed, and a renamed scan waits behind it" {
   at_depot(() => {
-    park(lines("P", "1"), "1")
-    expect sent_by_a_run(exit_code: 3, lines("P", "2 3"), "--rename 2=9").is_empty()
+    park(lines_at("P", "1"), "1")
+    expect sent_by_a_run(exit_code: 3, lines_at("P", "2 3"), "--rename 2=9").is_empty()
     expect command("correct --place 2 P").exit_code == 0
     expect forward("", "--rename 2=9").exit_code == 0 and delivered() == "2 9 3"
   })
@@ -533,9 +526,9 @@ test "a rename doesn't bring back a withdrawn scan, whether it's from OLD or fro
   (request, sent) = each(("drop", "2"), ("correct --place 8", "8 2"))
   (place, option) = each(("1", "--rename 1=9"), ("9", "--rename 9=1"))
   at_depot(() => {
-    park(lines("P", "1"), "1")
+    park(lines_at("P", "1"), "1")
     expect command("{request} P").exit_code == 0
-    result = forward(lines("P", "{place} 2"), option)
+    result = forward(lines_at("P", "{place} 2"), option)
     expect result.exit_code == 0 and delivered() == sent and history().size == 1
     expect result.stderr.contains("ignored P: scan {id_of("P", "1")} was withdrawn\n")
     expect result.stderr.contains("renaming") == (place == "9")
@@ -543,7 +536,7 @@ test "a rename doesn't bring back a withdrawn scan, whether it's from OLD or fro
 }
 
 test "a line is renamed by the run that finishes it, even as that run stops" {
-  line = lines("P", "1")
+  line = lines_at("P", "1")
   (cut, place) = each((line.size - 2, "second"), (line.size - 1, "first"))
   at_depot(() => {
     process = start_command("{run_arguments()} --rename 1=first")
@@ -561,7 +554,7 @@ test "a renamed scan that can't be saved is printed with its new place" {
     process = start_command("{run_arguments()} --rename 1=9")
     wait(1s)
     set_disk_fault(:full)
-    process.type_text(lines("P", "1"))
+    process.type_text(lines_at("P", "1"))
     wait(1s)
     process.signal(:term)
     expect process.wait_for_exit(1s) == 143
@@ -576,11 +569,11 @@ test "a rename's places aren't trimmed, and the log quotes them as status does" 
     each((" a ", " b "), ("a", "=b="), ("-a", "-b"), ("a,b", "c,d"), ("ä\n", "\"\u{10fe80}\""))
   at_depot(() => {
     Peers.reasons = Map.of([from, to], place => (copy place, "unknown place"))
-    expect forward(line_at("08:00:00", "P", "sorting", from)).exit_code == 3
+    expect forward(line_at("P", from)).exit_code == 3
 
     // A simulated command line is escaped as a file's name is.
     option = shlex.quote(system.decode_file_name("--rename={from}={to}"))
-    result = forward(line_at("08:00:00", "Q", "sorting", from), option)
+    result = forward(line_at("Q", from), option)
     expect json.decode<Scan>(Peers.bodies[3]).place == to
 
     shown = status().lines().filter_map(line => {
@@ -615,7 +608,7 @@ test "a bad rename is refused before any input is read" {
       `"belt7=belt 7" --rename "belt7=belt 7"`,
       `b7=belt7 --rename "belt7=belt 7"`,
     ] {
-      result = forward(lines("P", "1"), "--rename {value}")
+      result = forward(lines_at("P", "1"), "--rename {value}")
       expect result.exit_code == 2 and result.stdout == ""
       expect result.stderr.lines()[0].contains("--rename")
     }
@@ -628,7 +621,7 @@ test "a bad rename is refused before any input is read" {
 
 test "a release that's confirmed has replaced the drop, wherever the worker was in acting on it" {
   at_depot(() => {
-    park(lines("P", "1 2"), "1")
+    park(lines_at("P", "1 2"), "1")
     process = start_worker()
     wait(1500ms)
     Peers.reasons.clear()
@@ -656,7 +649,7 @@ test "a release that's confirmed has replaced the drop, wherever the worker was 
 
 test "so has one that was under way as a worker started, and that worker acts on it" {
   at_depot(() => {
-    park(lines("P", "1 2") + lines("Q", "1"), "1")
+    park(lines_at("P", "1 2") + lines_at("Q", "1"), "1")
     Peers.reasons.clear()
     expect command("drop P Q").exit_code == 0
 
@@ -681,7 +674,7 @@ test "so has one that was under way as a worker started, and that worker acts on
 
 test "two commands for the same parcels take turns" {
   at_depot(() => {
-    park(lines("P", "1") + lines("Q", "1"), "1")
+    park(lines_at("P", "1") + lines_at("Q", "1"), "1")
     check_concurrent("drop --state state P Q", "correct --state state --place 2 Q P", reads: [
       "status --state state",
     ])
@@ -691,7 +684,7 @@ test "two commands for the same parcels take turns" {
 test "a drop that the worker can't save yet isn't logged, and can't seem to be replaced" {
   is_stopped = each(false, true)
   at_depot(() => {
-    park(lines("P", "1 2"), "1")
+    park(lines_at("P", "1 2"), "1")
     process = start_worker()
     wait(1500ms)
     expect command("drop P").exit_code == 0
@@ -711,10 +704,10 @@ test "a drop that the worker can't save yet isn't logged, and can't seem to be r
 test "operators can drop, correct and look while the worker is busy" {
   sim.set_max_delay(50ms)  // Otherwise a task may be resumed seconds late.
   at_depot(() => {
-    park(lines("P", "1 p2") + lines("Q", "1 q2"), "1")
+    park(lines_at("P", "1 p2") + lines_at("Q", "1 q2"), "1")
     process = start_worker()
     simulate(only: [], () => {
-      process.type_text(lines("P", "1 p3") + lines("R", "r1"))
+      process.type_text(lines_at("P", "1 p3") + lines_at("R", "r1"))
       (dropped, corrected, _, _) = tasks.all(
         () => command("drop P"),
         () => command("correct --place q1 Q"),
@@ -733,7 +726,7 @@ test "operators can drop, correct and look while the worker is busy" {
 
 test "whatever fails, a withdrawal is made once, and is in the history before its parcel goes on" {
   at_depot(() => {
-    park(lines("P", "1 p2 1") + lines("Q", "1 q2"), "1")
+    park(lines_at("P", "1 p2 1") + lines_at("Q", "1 q2"), "1")
     Peers.reasons.clear()
     expect command("drop P").exit_code == 0 and command("correct --place q1 Q").exit_code == 0
     simulate(() => {
@@ -747,7 +740,7 @@ test "whatever fails, a withdrawal is made once, and is in the history before it
     withdrawn = history().map(line => line.scan.parcel.lower_ascii())
     expect Peers.delivered.all(place => withdrawn.has(place[..1]))
 
-    expect forward(lines("P", "1") + lines("Q", "1")).exit_code == 0
+    expect forward(lines_at("P", "1") + lines_at("Q", "1")).exit_code == 0
     expect history().map(line => copy line.scan.parcel).sorted() == ["P", "Q"]
     expect Set.of(Peers.delivered.filter(place => place != "p2")).keys() == ["q1", "q2"]
     expect Peers.delivered.has("p2")
@@ -756,7 +749,7 @@ test "whatever fails, a withdrawal is made once, and is in the history before it
 
 test "whatever fails, a correction replaces a drop whole or not at all, and a confirmed one lasts" {
   at_depot(() => {
-    park(lines("P", "1 2"), "1")
+    park(lines_at("P", "1 2"), "1")
     Peers.reasons.clear()
     expect command("drop P").exit_code == 0
     is_confirmed = simulate(() => command("correct --place 9 P")).exit_code == 0
@@ -770,7 +763,7 @@ test "whatever fails, a correction replaces a drop whole or not at all, and a co
 // kill in the middle of saving the withdrawal.
 test "on a full disk, nothing goes out on the strength of a withdrawal that may not be synced" {
   at_depot(() => {
-    park(lines("P", "1 2"), "1")
+    park(lines_at("P", "1 2"), "1")
     expect command("correct --place 9 P").exit_code == 0
     set_peer("tracking", :down)
     _ = start_worker()

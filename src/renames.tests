@@ -1,6 +1,5 @@
-import json
 import time
-import ./samples { scan }
+import ./samples { line_at, scan }
 import ./scans { Event }
 
 test "a renamed scan is the one that its line would have given with the new place" (
@@ -11,8 +10,7 @@ test "a renamed scan is the one that its line would have given with the new plac
   nanos: Int,
 ) {
   [before, after] = [from, to].map(place => {
-    fields = json.object().put("parcel", parcel).put("event", event.name).put("place", place)
-    scans.parse(fields.put("time", "{time.Timestamp.from_nanos(nanos)}").finish())
+    scans.parse(line_at(parcel, place, event.name, "{time.Timestamp.from_nanos(nanos)}"))
   }) else panic("there are two places")
 
   if from == to {
