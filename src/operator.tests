@@ -1,5 +1,4 @@
-// These tests run the real main, as main.tests does, against a service that rejects scans by their
-// place and keeps each body that it's sent.
+// Tests of the whole program, with scans that are called by any place and not by number.
 import json
 import shlex
 import sim
@@ -7,74 +6,17 @@ import system
 import tasks
 import time
 import server/scenarios {
-  CommandResult, FakeResponse, HostProcess, PeerRequest, Peers, check_concurrent, main_host,
-  power_loss, set_disk_fault, set_peer, peer_address, read_file, run_command, start_command, wait,
-  write_file,
+  CommandResult, Peers, check_concurrent, power_loss, set_disk_fault, set_peer, peer_address,
+  read_file, start_command, wait, write_file,
 }
-import ./main as program
+import ./end_to_end/depot {
+  Tracker, at_depot, command, delivered, forward, history, id_of, park, request_file, sent_by_a_run,
+  start_worker, status,
+}
 import ./samples { line_at, lines_at }
 import ./scans
 
-with scenarios, Peers = Tracker {}
-
-shared type Tracker {
-  bodies: List<Text> = [],
-  delivered: List<Text> = [],        // the places of the scans that it accepted, with repeats
-  reasons: Map<Text, Text> = Map(),  // why it rejects the scans from these places
-}
-
-Tracker is Peers {
-  fn respond(edit self, request: PeerRequest) -> FakeResponse {
-    (id, place) = (request.text_at("id"), request.text_at("place"))
-    @bodies.push(request.body)
-    if @reasons.get(place) is some(reason) {
-      body = json.object().put("rejected", id).put("reason", reason).finish()
-      return FakeResponse { status: 422, body }
-    }
-
-    @delivered.push(place)
-    FakeResponse { body: json.object().put("accepted", id).finish() }
-  }
-}
-
-fn at_depot(scene: fn()) {
-  _ = peer_address("tracking")
-  scenarios.run(program.main, autostart: false, scene)
-}
-
-fn run_arguments() -> Text { "run --state state --url {peer_address("tracking")}" }
-
-fn forward(input: Str = "", options: Str = "") -> CommandResult {
-  run_command("{run_arguments()} {options}", input)
-}
-
-fn command(arguments: Str) -> CommandResult { run_command("--state state {arguments}") }
-fn status() -> Text { command("status").stdout }
-
-fn history() -> List<HistoryLine> {
-  result = command("history")
-  expect result.exit_code == 0
-  result.stdout.lines().map(line => json.decode_strict<HistoryLine>(line))
-}
-
-fn delivered() -> Text { Peers.delivered.join(" ") }
-
-fn id_of(parcel: Str, place: Str) -> Text { scans.parse(lines_at(parcel, place)).id }
-
-// Starts a worker whose input stays open.
-fn start_worker() -> HostProcess { start_command(run_arguments()) }
-
-// Where a request for this parked parcel is kept.
-fn request_file(parcel: Str) -> Text {
-  saved = main_host().run_function(() => journal.read("state"))
-  "state/releases/{requests.name_for(saved.lanes[parcel]) else panic("it's parked")}"
-}
-
-// Feeds in the scans, of which the service rejects those at these places.
-fn park(input: Str, places: Str, reason: Str = "unknown place") {
-  Peers.reasons = Map.of(places.words().list(), place => (copy place, copy reason))
-  expect forward(input).exit_code == 3
-}
+with scenarios, Peers = Tracker { expects_numbered_scans: false }
 
 // ## Choosing many
 
@@ -124,7 +66,7 @@ test "release --all requests every parked parcel, and fails if there's none" {
     park_five()
     expect command("release --all").stdout
       == ["a", "b", "c", "d", "e"].map(name => "release requested for {name}\n").join("")
-    Peers.reasons.clear()
+    Peers.refused.clear()
     expect forward().exit_code == 0 and command("release --all").exit_code == 1
   })
 }
@@ -194,7 +136,7 @@ test "a drop replaces a waiting release, and takes out every copy of the rejecte
     expect command("drop P") == CommandResult { stdout: "drop requested for P\n" }
     expect status().contains("holding 5 (drop requested)\n")
 
-    Peers.reasons.clear()
+    Peers.refused.clear()
     result = forward()
     expect result.exit_code == 0 and delivered() == "1 3 1 3"
     expect result.stderr.count("dropped P: scan {id_of("P", "2")}\n") == 1
@@ -207,7 +149,7 @@ test "a release replaces a waiting drop" {
     park(lines_at("P", "1 2"), "1")
     expect command("drop P").exit_code == 0 and command("release P").exit_code == 0
     expect status().contains("(release requested)")
-    Peers.reasons.clear()
+    Peers.refused.clear()
     expect forward().exit_code == 0 and delivered() == "1 2"
   })
 }
@@ -221,7 +163,7 @@ test "a running worker drops a parcel's only scan, and ignores it from then on" 
     wait(1100ms)
     expect status().starts_with("scans kept: 1, parcels parked: 1\nparked Q")
 
-    Peers.reasons.clear()
+    Peers.refused.clear()
     expect command("release Q").exit_code == 0
     process.type_text(lines_at("P", "1 2"))
     wait(2s)
@@ -293,13 +235,6 @@ const second_parcel = """
 const rejected_id = "fccd23a3b6479d96960d633c4897c15f"
 const sorting_id = "3bd8d954b73935d938d17a162311b224"
 
-// Runs a worker to its end, and returns the identifiers that it sent.
-fn sent_by_a_run(exit_code: Int, input: Str = "", options: Str = "") -> List<Text> {
-  Peers.bodies.clear()
-  expect forward(input, options).exit_code == exit_code
-  Peers.bodies.map(body => json.decode<Scan>(body).id)
-}
-
 test "a corrected scan goes out first, and the rejected one never again" {
   corrected_id = "e0bea8cf1511125fa01a832ee44b7e61"
   at_depot(() => {
@@ -322,11 +257,11 @@ test "a correction that's rejected too can be corrected back" {
   second_id = "59ce8cc37e17d54a305c6a263db7bbb0"
   at_depot(() => {
     park(first_parcel + second_parcel, "nowhere")
-    Peers.reasons["nowhere 2"] = "unknown place"
+    Peers.refused.add("nowhere 2")
     expect command(`correct --place "nowhere 2" P2`).exit_code == 0
     expect sent_by_a_run(exit_code: 3) == [second_id, second_id, second_id]
 
-    Peers.reasons.clear()
+    Peers.refused.clear()
     expect command("correct --place nowhere P2").exit_code == 0
     expect sent_by_a_run(exit_code: 0) == [rejected_id, sorting_id] and history().size == 2
     expect sent_by_a_run(exit_code: 0, second_parcel) == [rejected_id, sorting_id]
@@ -338,7 +273,7 @@ test "a correction replaces one that's waiting, and changes only the rejected sc
     park(lines_at("P", "1 2 1") + lines_at("Q", "1"), "1")
     expect command("correct --place 9 --at 1").stdout.lines().size == 2
     expect command("correct --event departure --time 2027-03-01T10:00:00.50+01:00 P").exit_code == 0
-    Peers.reasons.clear()
+    Peers.refused.clear()
     result = forward()
     expect result.exit_code == 0 and Peers.delivered.sorted() == ["1", "2", "9"]
 
@@ -401,7 +336,7 @@ test "correct allows just the values that a line of input does" {
     park(lines_at("P", "1"), "1")
     result = command("correct --{field}={shlex.quote(value)} P")
     expect result.exit_code == if wanted is none { 2 } else { 0 }
-    Peers.reasons.clear()
+    Peers.refused.clear()
     if wanted is some(scan) { expect sent_by_a_run(exit_code: 0) == [scan.id] }
   })
 }
@@ -479,7 +414,7 @@ test "a scan that's already held keeps its place" {
     report = command("status --at nowhere").stdout
     expect report.contains("parked P2") and report.contains("holding 2\n")
 
-    Peers.reasons.clear()
+    Peers.refused.clear()
     expect command("release P2").exit_code == 0
     expect sent_by_a_run(exit_code: 0, "", option) == [rejected_id, sorting_id]
   })
@@ -488,7 +423,7 @@ test "a scan that's already held keeps its place" {
 test "a renamed scan is parked and corrected under its new place" {
   renamed_id = "8bd6bb082b1f62480538e975afa48375"
   at_depot(() => {
-    Peers.reasons["nowhere"] = "unknown place"
+    Peers.refused.add("nowhere")
     input = line_at("P1", "belt7", "sorting", "2027-01-06T08:02:00Z")
     expect sent_by_a_run(exit_code: 3, input, "--rename belt7=nowhere")
       == [renamed_id, renamed_id, renamed_id]
@@ -539,7 +474,7 @@ test "a line is renamed by the run that finishes it, even as that run stops" {
   line = lines_at("P", "1")
   (cut, place) = each((line.size - 2, "second"), (line.size - 1, "first"))
   at_depot(() => {
-    process = start_command("{run_arguments()} --rename 1=first")
+    process = start_worker(options: "--rename 1=first")
     process.type_text(line[..cut])
     wait(1s)
     process.signal(:term)
@@ -551,7 +486,7 @@ test "a line is renamed by the run that finishes it, even as that run stops" {
 test "a renamed scan that can't be saved is printed with its new place" {
   options = each("", "--rename 1=9")
   at_depot(() => {
-    process = start_command("{run_arguments()} --rename 1=9")
+    process = start_worker(options: "--rename 1=9")
     wait(1s)
     set_disk_fault(:full)
     process.type_text(lines_at("P", "1"))
@@ -568,7 +503,7 @@ test "a rename's places aren't trimmed, and the log quotes them as status does" 
   (from, to) =
     each((" a ", " b "), ("a", "=b="), ("-a", "-b"), ("a,b", "c,d"), ("ä\n", "\"\u{10fe80}\""))
   at_depot(() => {
-    Peers.reasons = Map.of([from, to], place => (copy place, "unknown place"))
+    Peers.refused = Set.of([from, to])
     expect forward(line_at("P", from)).exit_code == 3
 
     // A simulated command line is escaped as a file's name is.
@@ -624,7 +559,7 @@ test "a release that's confirmed has replaced the drop, wherever the worker was 
     park(lines_at("P", "1 2"), "1")
     process = start_worker()
     wait(1500ms)
-    Peers.reasons.clear()
+    Peers.refused.clear()
     expect command("drop P").exit_code == 0
 
     operation = each(1..=60)
@@ -650,7 +585,7 @@ test "a release that's confirmed has replaced the drop, wherever the worker was 
 test "so has one that was under way as a worker started, and that worker acts on it" {
   at_depot(() => {
     park(lines_at("P", "1 2") + lines_at("Q", "1"), "1")
-    Peers.reasons.clear()
+    Peers.refused.clear()
     expect command("drop P Q").exit_code == 0
 
     operation = each(1..=60)
@@ -727,7 +662,7 @@ test "operators can drop, correct and look while the worker is busy" {
 test "whatever fails, a withdrawal is made once, and is in the history before its parcel goes on" {
   at_depot(() => {
     park(lines_at("P", "1 p2 1") + lines_at("Q", "1 q2"), "1")
-    Peers.reasons.clear()
+    Peers.refused.clear()
     expect command("drop P").exit_code == 0 and command("correct --place q1 Q").exit_code == 0
     simulate(() => {
       process = start_worker()
@@ -750,7 +685,7 @@ test "whatever fails, a withdrawal is made once, and is in the history before it
 test "whatever fails, a correction replaces a drop whole or not at all, and a confirmed one lasts" {
   at_depot(() => {
     park(lines_at("P", "1 2"), "1")
-    Peers.reasons.clear()
+    Peers.refused.clear()
     expect command("drop P").exit_code == 0
     is_confirmed = simulate(() => command("correct --place 9 P")).exit_code == 0
     power_loss()
