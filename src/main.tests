@@ -10,85 +10,28 @@ import server/scenarios {
   peer_address, power_loss, read_file, read_file_bytes, remove_file, run_command, set_disk_fault,
   set_peer, start_command, wait, write_file,
 }
-import ./journal
-import ./requests
+import ./end_to_end/depot {
+  Tracker, at_depot, calls_with, command, forward, recorded, request_file, start_worker, status,
+}
 import ./samples { line, line_at, lines }
 import ./scans
 
 with scenarios, Peers = Tracker {}
 
-// ## The fake service
-
-shared type Tracker {
-  recorded: List<Text> = [],
-  ids: Map<Text, Text> = Map(),
-  calls: List<Text> = [],
-  refused: Set<Text> = Set(),                        // the scans that it rejects
-  reason: List<u8> = copy `"unknown parcel"`.bytes,  // as JSON
-  prefix: Text = "",                                 // what comes before each verdict
-  faults: Map<Text, FakeResponse> = Map(),           // what these scans get in place of a verdict
-}
-
-Tracker is Peers {
-  fn respond(edit self, request: PeerRequest) -> FakeResponse {
-    expect request.route == ["POST", "scans"]
-    (id, parcel, name) =
-      (request.text_at("id"), request.text_at("parcel"), request.text_at("place"))
-    @calls.push(name)
-
-    // A scan always has the same identifier, which no other has.
-    expect request.header("idempotency-key") == id and @ids.get_or_insert(id, name) == name
-    expect @ids.count((_, other) => other == name) == 1
-
-    // It never comes before the previous one.
-    number = name.trim_prefix(parcel).to_int() else panic("a sample's place ends in its number")
-    expect number == 1 or @recorded.has("{parcel}{number - 1}")
-
-    if @faults.get(name) is some(fault) { return fault }
-    if @refused.has(name) {
-      binary_body = concat([@prefix, `{"rejected":"`, id, `","reason":`, @reason, `}`])
-      return FakeResponse { status: 422, binary_body }
-    }
-
-    @recorded.push_unique(name)
-    FakeResponse { body: @prefix + json.object().put("accepted", id).finish() }
-  }
-}
-
-fn recorded() -> Text { Peers.recorded.sorted().join(" ") }
-fn calls_with(name: Str) -> Int { Peers.calls.count(call => call == name) }
-
-// ## Running the worker
-
-fn at_depot(scene: fn()) {
-  _ = peer_address("tracking")
-  scenarios.run(main, autostart: false, scene)
-}
-
-fn run_arguments() -> Text { "run --state state --url {peer_address("tracking")}" }
-fn forward(names: Str) -> CommandResult { run_command(run_arguments(), input: lines(names)) }
-
-// Starts a worker whose input stays open.
-fn start_worker(names: Str, options: Str = "") -> HostProcess {
-  process = start_command("{run_arguments()} {options}")
-  process.type_text(lines(names))
-  process
-}
-
 // ## Forwarding
 
 test "each scan is delivered once, and the run ends with its input" {
   at_depot(() => {
-    result = forward("a1 b1 a2 c1 a3 b2")
+    result = forward(lines("a1 b1 a2 c1 a3 b2"))
     expect result.exit_code == 0 and result.stderr.contains("scans delivered: 6, scans kept: 0")
     expect recorded() == "a1 a2 a3 b1 b2 c1"
-    expect forward("").exit_code == 0 and Peers.calls.size == 6
+    expect forward().exit_code == 0 and Peers.calls.size == 6
   })
 }
 
 test "scans go out as they come in" {
   at_depot(() => {
-    process = start_worker("a1")
+    process = start_worker(lines("a1"))
     expect becomes_true(500ms, () => recorded() == "a1")
     wait(1m)
     process.type_text(lines("a2"))
@@ -101,7 +44,7 @@ test "scans go out as they come in" {
 test "each sender has a parcel of its own" {
   at_depot(() => {
     set_peer("tracking", :slow(5s))
-    _ = start_worker("a1 a2 a3 b1 c1 d1", "--senders 3")
+    _ = start_worker(lines("a1 a2 a3 b1 c1 d1"), "--senders 3")
     wait(7s)
     expect Peers.calls.size == 3 and calls_with("a2") == 0
     wait(10s)
@@ -112,7 +55,7 @@ test "each sender has a parcel of its own" {
 test "there are eight senders by default" {
   at_depot(() => {
     set_peer("tracking", :slow(5s))
-    _ = start_worker("a1 b1 c1 d1 e1 f1 g1 h1 i1")
+    _ = start_worker(lines("a1 b1 c1 d1 e1 f1 g1 h1 i1"))
     wait(7s)
     expect Peers.calls.size == 8
   })
@@ -121,10 +64,10 @@ test "there are eight senders by default" {
 test "a call is given ten seconds" {
   at_depot(() => {
     set_peer("tracking", :slow(9900ms))
-    expect forward("a1").exit_code == 0 and calls_with("a1") == 1
+    expect forward(lines("a1")).exit_code == 0 and calls_with("a1") == 1
 
     set_peer("tracking", :stall)
-    process = start_worker("a2")
+    process = start_worker(lines("a2"))
     wait(9900ms)
     expect not process.stderr().contains("calls are failing")
     wait(300ms)
@@ -135,7 +78,7 @@ test "a call is given ten seconds" {
 test "a scan whose acknowledgment comes too late is sent again, before the next" {
   at_depot(() => {
     set_peer("tracking", :slow(15s))
-    _ = start_worker("a1 a2")
+    _ = start_worker(lines("a1 a2"))
     wait(1m)
     expect recorded() == "a1" and calls_with("a1") > 1
     set_peer("tracking", :ok)
@@ -147,7 +90,7 @@ test "a failing call is retried after growing waits, and logged once" {
   at_depot(() => {
     set_peer("tracking", :status(503))
     since = checkpoint()
-    process = start_worker("a1")
+    process = start_worker(lines("a1"))
     wait(64s)
     times = since.outgoing_calls("POST /scans").map(call => call.at)
     for retry in 0..6 {
@@ -161,7 +104,7 @@ test "a failing call is retried after growing waits, and logged once" {
 test "calls that failed together are retried at different times" {
   at_depot(() => {
     set_peer("tracking", :status(503))
-    _ = start_worker("a1 b1 c1 d1 e1 f1 g1 h1")
+    _ = start_worker(lines("a1 b1 c1 d1 e1 f1 g1 h1"))
     wait(400ms)
     since = checkpoint()
     wait(700ms)
@@ -172,7 +115,7 @@ test "calls that failed together are retried at different times" {
 
 test "an outage leaves no trace in how the next one is handled" {
   at_depot(() => {
-    process = start_worker("", "--senders 1")
+    process = start_worker(options: "--senders 1")
     for number in 1..=2 {
       set_peer("tracking", :status(503))
       since = checkpoint()
@@ -192,7 +135,7 @@ test "an outage leaves no trace in how the next one is handled" {
 test "a large backlog doesn't flood a service that's failing" {
   at_depot(() => {
     set_peer("tracking", :status(503))
-    process = start_worker("", "--senders 2")
+    process = start_worker(options: "--senders 2")
     for parcel in 0..300 { process.type_text(line("p{parcel}-", 1)) }
     wait(2s)
     since = checkpoint()
@@ -211,7 +154,7 @@ test "an outage of any kind parks nothing" {
       "tracking",
       each(:down, :stall, :drop, :status(200), :status(404), :status(422), :status(500)),
     )
-    process = start_worker("a1 a2")
+    process = start_worker(lines("a1 a2"))
     process.close_input()
     wait(9m)
     set_peer("tracking", :ok)
@@ -222,7 +165,7 @@ test "an outage of any kind parks nothing" {
 test "a scan that keeps being rejected parks its own parcel and no other, even with one sender" {
   at_depot(() => {
     Peers.refused.add("a2")
-    process = start_worker("a1 a2 a3 b1 b2", "--senders 1")
+    process = start_worker(lines("a1 a2 a3 b1 b2"), "--senders 1")
     expect becomes_true(450ms, () => recorded() == "a1 b1 b2")
     wait(5m)
     process.type_text(lines("a4 b3"))
@@ -231,7 +174,7 @@ test "a scan that keeps being rejected parks its own parcel and no other, even w
     expect process.stderr().contains(`parked a: "unknown parcel"`)
 
     // It's still parked after a restart.
-    expect forward("a5 b4").stderr.contains("scans kept: 4, parcels parked: 1")
+    expect forward(lines("a5 b4")).stderr.contains("scans kept: 4, parcels parked: 1")
     expect recorded() == "a1 b1 b2 b3 b4" and calls_with("a2") == 3
   })
 }
@@ -239,7 +182,7 @@ test "a scan that keeps being rejected parks its own parcel and no other, even w
 test "a scan that's rejected twice and then accepted isn't parked" {
   at_depot(() => {
     Peers.refused.add("a1")
-    _ = start_worker("a1 a2")
+    _ = start_worker(lines("a1 a2"))
     expect becomes_true(2s, () => calls_with("a1") == 2)
     Peers.refused.clear()
     expect becomes_true(3s, () => recorded() == "a1 a2")
@@ -250,7 +193,7 @@ test "a verdict counts after a byte-order mark" {
   at_depot(() => {
     Peers.prefix = "\u{feff}"
     Peers.refused.add("a2")
-    process = start_worker("a1 a2")
+    process = start_worker(lines("a1 a2"))
     process.close_input()
     expect process.wait_for_exit(10s) == 3 and Peers.calls == ["a1", "a2", "a2", "a2"]
   })
@@ -258,7 +201,7 @@ test "a verdict counts after a byte-order mark" {
 
 test "a bad line is reported, and the rest are forwarded" {
   at_depot(() => {
-    result = run_command(run_arguments(), input: lines("a1") + "oops\n" + lines("a2"))
+    result = forward(lines("a1") + "oops\n" + lines("a2"))
     expect result.exit_code == 3 and result.stderr.contains("skipped line 2")
     expect recorded() == "a1 a2"
   })
@@ -267,11 +210,10 @@ test "a bad line is reported, and the rest are forwarded" {
 test "a line with an impossible time is skipped, and parks nothing" {
   at_depot(() => {
     input = line_at("P1", "dock 3", "arrival", "2027-02-30T08:00:00Z")
-    result = run_command(run_arguments(), input)
+    result = forward(input)
     expect result.exit_code == 3 and result.stdout == "" and result.stderr.contains("skipped")
-    expect run_command("status --state state")
-      == CommandResult { stdout: "scans kept: 0, parcels parked: 0\n" }
-    refusal = release("P1")
+    expect command("status") == CommandResult { stdout: "scans kept: 0, parcels parked: 0\n" }
+    refusal = command("release P1")
     expect refusal.exit_code == 1 and refusal.stdout == "" and refusal.stderr.contains("parked")
   })
 }
@@ -281,7 +223,7 @@ fn first_arrival() -> Text { line_at("P1", "dock 3", "arrival", "2027-01-06T08:0
 test "a line whose parcel or place has half a surrogate pair is skipped" {
   at_depot(() => {
     set_peer("tracking", :down, optional: true)
-    process = start_worker("")
+    process = start_worker()
     for (name, escaped) in [("P1", `P\udce9`), ("P1", `P\udce8`), ("dock 3", `dock \ud83d`)] {
       process.type_text(first_arrival().replace(name, escaped))
     }
@@ -305,7 +247,7 @@ test "a whole pair, U+FFFD, an escaped backslash and half a pair in an extra fie
   at_depot(() => {
     body = json.object().put("accepted", id).finish()
     scenarios.set_peer_behavior("tracking", scenarios.Behavior { response: :status(200), body })
-    result = run_command(run_arguments(), input)
+    result = forward(input)
     expect result.exit_code == 0 and result.stderr.contains("scans delivered: 1,")
   })
 }
@@ -314,7 +256,7 @@ test "input that breaks is reported by the exit code, and what came before it is
   at_depot(() => {
     Stdin.read.answer_next(:ok(copy lines("a1 a2").bytes))
     Stdin.read.answer_next(each(:failed(:other), :malformed))
-    result = forward("")
+    result = forward()
     expect result.exit_code == 1 and result.stderr.contains("can't read any more input")
     expect recorded() == "a1 a2"
   })
@@ -322,9 +264,9 @@ test "input that breaks is reported by the exit code, and what came before it is
 
 test "a second worker can't use the same folder" {
   at_depot(() => {
-    _ = start_worker("")
+    _ = start_worker()
     wait(1s)
-    second = forward("a1")
+    second = forward(lines("a1"))
     expect second.exit_code == 1 and second.stderr.contains("another") and Peers.calls.is_empty()
   })
 }
@@ -332,15 +274,15 @@ test "a second worker can't use the same folder" {
 test "bad options are refused" {
   at_depot(() => {
     expect run_command("run --state state --url nowhere").exit_code == 2
-    expect run_command("{run_arguments()} --senders 0").exit_code == 2
+    expect forward(options: "--senders 0").exit_code == 2
   })
 }
 
 test "there may be a thousand senders, and no more" {
   at_depot(() => {
-    refusal = run_command("{run_arguments()} --senders 1001")
+    refusal = forward(options: "--senders 1001")
     expect refusal.exit_code == 2 and refusal.stdout == "" and refusal.stderr.contains("senders")
-    result = run_command("{run_arguments()} --senders 1000", input: "\n \t\r\n\n")
+    result = forward("\n \t\r\n\n", "--senders 1000")
     expect result.exit_code == 0 and result.stdout == ""
   })
 }
@@ -352,7 +294,7 @@ const hang = FakeResponse { status: 500, delay_ms: 15_000 }
 
 // Starts a worker with this many parcels, whose calls all get the fault.
 fn start_with_bad_parcels(count: Int, fault: FakeResponse, options: Str = "") -> HostProcess {
-  process = start_worker("", options)
+  process = start_worker(options: options)
   for number in 0..count {
     Peers.faults["bad{number}-1"] = fault
     process.type_text(line("bad{number}-", 1))
@@ -421,7 +363,7 @@ fn feed_steadily(process: HostProcess, after_each: fn()) {
 test "the log names a scan that keeps failing while others succeed, and it isn't parked" {
   at_depot(() => {
     Peers.faults["BAD1"] = server_error
-    process = start_worker("")
+    process = start_worker()
     feed_steadily(process, () => {
       expect process.stderr().count(": scan ") == Int(calls_with("BAD1") >= 3)
     })
@@ -437,7 +379,7 @@ test "the log names a scan that keeps failing while others succeed, and it isn't
 test "the log names no scan when every call fails" {
   at_depot(() => {
     set_peer("tracking", :status(503))
-    process = start_worker("")
+    process = start_worker()
     feed_steadily(process, () => { expect not process.stderr().contains(": scan ") })
     expect process.stderr().count("calls are failing") == 1
   })
@@ -448,7 +390,7 @@ test "the log names no scan when every call fails" {
 test "scans in flight are saved, and the next start repeats them and goes on in order" {
   at_depot(() => {
     set_peer("tracking", :slow(5s))
-    process = start_worker("a1 a2 a3 b1")
+    process = start_worker(lines("a1 a2 a3 b1"))
     wait(7s)
     process.signal(each(:term, :int, :hup))
     expect process.wait_for_exit(1s) == 0
@@ -457,7 +399,7 @@ test "scans in flight are saved, and the next start repeats them and goes on in 
 
     wait(5s)  // The service records a2, but nobody hears so.
     set_peer("tracking", :ok)
-    expect forward("a4").exit_code == 0
+    expect forward(lines("a4")).exit_code == 0
     expect Peers.calls.filter(call => call != "b1") == ["a1", "a2", "a2", "a3", "a4"]
   })
 }
@@ -465,7 +407,7 @@ test "scans in flight are saved, and the next start repeats them and goes on in 
 test "input that's waiting at shutdown is saved, and half a line is reported" {
   at_depot(() => {
     set_peer("tracking", :down)
-    process = start_worker("a1")
+    process = start_worker(lines("a1"))
     wait(1s)
     process.signal(:term)
     wait(20ms)
@@ -475,7 +417,7 @@ test "input that's waiting at shutdown is saved, and half a line is reported" {
     expect process.stderr().contains(`the next line is unfinished: "{\x22parcel\x22:\x22c"`)
 
     set_peer("tracking", :ok)
-    expect forward("").exit_code == 0 and recorded() == "a1 a2 b1"
+    expect forward().exit_code == 0 and recorded() == "a1 a2 b1"
   })
 }
 
@@ -484,7 +426,7 @@ test "input that's waiting at shutdown is saved, and half a line is reported" {
 // that long after its signal.
 fn forward_across_restarts(pieces: [List<u8>], close_after: Duration? = none) {
   for piece in pieces {
-    process = start_worker("")
+    process = start_worker()
     process.type_bytes(piece)
     wait(1s)
     process.signal(:term)
@@ -519,7 +461,7 @@ test "wherever restarts cut the input, every scan is delivered once" (
 
   at_depot(() => {
     forward_across_restarts(pieces, close_after_ms.map(ms => 1ms * Int(ms)))
-    expect run_command(run_arguments(), input: input[at..]).exit_code == 0
+    expect forward(input[at..]).exit_code == 0
     expect Peers.calls.sorted() == ["b1", "ä ö1", "ä ö2"]
   })
 }
@@ -527,16 +469,17 @@ test "wherever restarts cut the input, every scan is delivered once" (
 test "half a line costs other input nothing" {
   at_depot(() => {
     forward_across_restarts([lines("a1").bytes[..30]])
-    result = forward(each("a1 b1", "b1 a1"))
+    result = forward(lines(each("a1 b1", "b1 a1")))
     expect result.exit_code == 0 and result.stderr.contains("dropped an unfinished line")
-    expect Peers.calls.sorted() == ["a1", "b1"] and not forward("c1").stderr.contains("unfinished")
+    expect Peers.calls.sorted() == ["a1", "b1"]
+      and not forward(lines("c1")).stderr.contains("unfinished")
   })
 }
 
 test "a scan whose newline hasn't come is saved, even after half a line of other input" {
   at_depot(() => {
     forward_across_restarts([lines("a1").bytes[..30], lines("b1").trim().bytes])
-    expect forward("").exit_code == 0 and Peers.calls == ["b1"]
+    expect forward().exit_code == 0 and Peers.calls == ["b1"]
   })
 }
 
@@ -544,7 +487,7 @@ test "a line that's cut in two isn't lost behind another that was never finished
   (a, b) = (lines("a1").into_bytes(), lines("b1 b2").into_bytes())
   at_depot(() => {
     forward_across_restarts([a[..30], b[..30]])
-    result = run_command(run_arguments(), input: b[30..])
+    result = forward(b[30..])
     expect Peers.calls == ["b1", "b2"] and result.exit_code == 0
     expect result.stderr.count("dropped") == 1
     expect result.stderr.contains(
@@ -555,14 +498,13 @@ test "a line that's cut in two isn't lost behind another that was never finished
 
 test "half a line is saved when the writer closes the pipe during the stop" {
   at_depot(() => {
-    process = start_worker("")
-    process.type_text(lines("a1")[..30])
+    process = start_worker(lines("a1")[..30])
     wait(1s)
     process.signal(:term)
     wait(20ms)
     process.close_input()
     expect process.wait_for_exit(1s) == 0
-    expect run_command(run_arguments(), input: lines("a1")[30..]).exit_code == 0
+    expect forward(lines("a1")[30..]).exit_code == 0
     expect Peers.calls == ["a1"]
   })
 }
@@ -570,7 +512,7 @@ test "half a line is saved when the writer closes the pipe during the stop" {
 test "half a line that an earlier version saved is dropped if a bad line follows it" {
   at_depot(() => {
     write_file("state/unfinished-line", `{"parcel":"A","event":"sorting`)
-    result = run_command(run_arguments(), input: "not a scan\n")
+    result = forward("not a scan\n")
     expect result.exit_code == 3 and result.stdout == "" and result.stderr.contains("dropped")
   })
 }
@@ -578,9 +520,9 @@ test "half a line that an earlier version saved is dropped if a bad line follows
 test "the saved pieces of a line outlast a run with no input, and are dropped at a blank line" {
   at_depot(() => {
     write_file("state/unfinished-line", "\{\"parcel\":\"LEFT\nOVER")
-    idle = forward("")
+    idle = forward()
     expect idle.exit_code == 0 and idle.stdout == ""
-    result = run_command(run_arguments(), input: "\n")
+    result = forward("\n")
     expect result.exit_code == 0 and result.stdout == "" and result.stderr.contains("LEFTOVER")
     expect read_file("state/unfinished-line") is none
   })
@@ -601,7 +543,7 @@ test "half a line that was saved survives a power cut" {
   at_depot(() => {
     forward_across_restarts([lines("a1").bytes[..30]])
     power_loss()
-    expect run_command(run_arguments(), input: lines("a1")[30..]).exit_code == 0
+    expect forward(lines("a1")[30..]).exit_code == 0
     expect Peers.calls == ["a1"]
   })
 }
@@ -609,19 +551,17 @@ test "half a line that was saved survives a power cut" {
 test "half a line isn't joined to the end of another after a power cut" {
   at_depot(() => {
     forward_across_restarts([lines("a1").bytes[..30]])
-    process = start_worker("")
-    process.type_text(lines("a1")[30..] + lines("b1")[..30])
+    process = start_worker(lines("a1")[30..] + lines("b1")[..30])
     wait(1s)
     power_loss()
-    expect run_command(run_arguments(), input: lines("b1")[30..]).exit_code == 3
+    expect forward(lines("b1")[30..]).exit_code == 3
     expect Peers.calls == ["a1"]
   })
 }
 
 test "a stop isn't a success if half a line can't be saved" {
   at_depot(() => {
-    process = start_worker("")
-    process.type_text(lines("a1")[..30])
+    process = start_worker(lines("a1")[..30])
     wait(1s)
     set_disk_fault(:full)
     process.signal(:term)
@@ -631,13 +571,12 @@ test "a stop isn't a success if half a line can't be saved" {
 
 test "a whole scan whose newline hasn't come is saved at shutdown" {
   at_depot(() => {
-    process = start_worker("")
-    process.type_text(lines("a1 a2").trim())
+    process = start_worker(lines("a1 a2").trim())
     wait(1s)
     expect recorded() == "a1"
     process.signal(:term)
     expect process.wait_for_exit(1s) == 0 and process.stderr().contains("scans kept: 1")
-    expect forward("").exit_code == 0 and Peers.calls == ["a1", "a2"]
+    expect forward().exit_code == 0 and Peers.calls == ["a1", "a2"]
   })
 }
 
@@ -645,7 +584,7 @@ test "an acknowledgment and a rejection that came just before a shutdown are rem
   at_depot(() => {
     Peers.refused.add("b1")
     set_peer("tracking", :slow(5s))
-    process = start_worker("a1 b1")
+    process = start_worker(lines("a1 b1"))
     wait(1s)
 
     // While the worker waits for its disk, the answers come in and aren't looked at.
@@ -657,7 +596,7 @@ test "an acknowledgment and a rejection that came just before a shutdown are rem
     expect process.wait_for_exit(1s) == 0 and Peers.calls.size == 2
 
     set_peer("tracking", :ok)
-    expect forward("").exit_code == 3 and recorded() == "a1 c1"
+    expect forward().exit_code == 3 and recorded() == "a1 c1"
     expect calls_with("a1") == 1 and calls_with("b1") == 3
   })
 }
@@ -665,7 +604,7 @@ test "an acknowledgment and a rejection that came just before a shutdown are rem
 test "a stop is a success even if a parcel is parked" {
   at_depot(() => {
     Peers.refused.add("a1")
-    process = start_worker("a1")
+    process = start_worker(lines("a1"))
     wait(10s)
     process.signal(:term)
     expect process.wait_for_exit(1s) == 0 and process.stderr().contains("parcels parked: 1")
@@ -674,17 +613,17 @@ test "a stop is a success even if a parcel is parked" {
 
 test "a signal while the worker is starting loses no input" {
   at_depot(() => {
-    process = start_worker("a1 a2")
+    process = start_worker(lines("a1 a2"))
     wait(1ms)
     process.signal(:term)
     expect process.wait_for_exit(1s) == 0
-    expect forward("").exit_code == 0 and recorded() == "a1 a2"
+    expect forward().exit_code == 0 and recorded() == "a1 a2"
   })
 }
 
 test "input that never pauses doesn't hold up a shutdown" {
   at_depot(() => {
-    process = start_worker("")
+    process = start_worker()
     wait(1s)
     process.signal(:term)
     var written = 0
@@ -696,7 +635,7 @@ test "input that never pauses doesn't hold up a shutdown" {
     }
 
     // It says how far it got, and all of that was saved.
-    expect forward("").exit_code == 0 and Peers.recorded.size >= written - 1
+    expect forward().exit_code == 0 and Peers.recorded.size >= written - 1
     expect process.stderr().contains("stopped reading after line {Peers.recorded.size}\n")
   })
 }
@@ -705,7 +644,7 @@ test "a second Ctrl-C, or a kill, loses none of the scans that were read during 
   is_killed = each(false, true)
   at_depot(() => {
     set_peer("tracking", :down)
-    process = start_worker("")
+    process = start_worker()
     for number in 1..=80 {
       process.type_text(line("a", number))
       wait(20ms)
@@ -729,7 +668,7 @@ test "whenever a stop is killed, each scan that it has read is saved or printed"
 ) {
   input = lines("a1 a2 a3 a4 a5 a6 a7 a8 a9 a10 a11 a12").into_bytes()
   at_depot(() => {
-    process = start_worker("")
+    process = start_worker()
     wait(1s)
     process.signal(:term)
     var fed = 0
@@ -744,7 +683,7 @@ test "whenever a stop is killed, each scan that it has read is saved or printed"
     process.signal(:kill)
     expect process.wait_for_exit(10ms) == 137
     set_disk_fault(:ok)
-    expect run_command(run_arguments(), input: process.stdout()).exit_code == 0
+    expect forward(process.stdout()).exit_code == 0
     expect Peers.calls.size == input[..fed].count(byte => byte == '\n')
     expect Peers.calls == Peers.recorded
   })
@@ -752,7 +691,7 @@ test "whenever a stop is killed, each scan that it has read is saved or printed"
 
 test "a shutdown finishes the line that it's in" {
   at_depot(() => {
-    process = start_worker("")
+    process = start_worker()
     wait(1s)
     process.signal(:term)
     for piece in lines("a1 a2 a3").bytes.chunks(5) {
@@ -768,7 +707,7 @@ test "a shutdown finishes the line that it's in" {
 
 test "a line that trickles in and never ends holds up a shutdown for only two seconds" {
   at_depot(() => {
-    process = start_worker("")
+    process = start_worker()
     wait(1s)
     process.signal(:term)
     for tick in 0..25 {
@@ -783,7 +722,7 @@ test "a line that trickles in and never ends holds up a shutdown for only two se
 
 test "a shutdown waits for a slow disk" {
   at_depot(() => {
-    process = start_worker("a1")
+    process = start_worker(lines("a1"))
     wait(1s)
     set_disk_fault(:slow(10s))
     process.signal(:term)
@@ -792,13 +731,13 @@ test "a shutdown waits for a slow disk" {
     expect process.wait_for_exit(30s) == 0
 
     set_disk_fault(:ok)
-    expect forward("").exit_code == 0 and recorded() == "a1 a2"
+    expect forward().exit_code == 0 and recorded() == "a1 a2"
   })
 }
 
 test "a slow save during a stop leaves neither the waiting input nor half of its last line" {
   at_depot(() => {
-    process = start_worker("")
+    process = start_worker()
     wait(1s)
     set_disk_fault(:slow(3s))
     process.signal(:term)
@@ -815,26 +754,23 @@ test "a slow save during a stop leaves neither the waiting input nor half of its
 test "a shutdown after the input has ended keeps what's waiting for a retry" {
   at_depot(() => {
     set_peer("tracking", :down)
-    process = start_worker("a1 a2")
+    process = start_worker(lines("a1 a2"))
     process.close_input()
     wait(1m)
     process.signal(:term)
     expect process.wait_for_exit(1s) == 0
 
     set_peer("tracking", :ok)
-    expect forward("").exit_code == 0 and recorded() == "a1 a2"
+    expect forward().exit_code == 0 and recorded() == "a1 a2"
   })
 }
 
 // ## The operator's commands
 
-fn status() -> Text { run_command("status --state state").stdout }
-fn release(parcels: Str) -> CommandResult { run_command("release --state state {parcels}") }
-
 test "a running worker releases just the parcel that the operator names" {
   at_depot(() => {
     Peers.refused = Set.of(["a1", "b1"])
-    _ = start_worker("b1 a1 a2")
+    _ = start_worker(lines("b1 a1 a2"))
     wait(10s)
     report = status().lines()
     expect report.size == 7 and report[0] == "scans kept: 3, parcels parked: 2"
@@ -843,7 +779,7 @@ test "a running worker releases just the parcel that the operator names" {
     expect report[2] == "  scan {samples.scan("a", 1).id} was rejected: \"unknown parcel\""
 
     Peers.refused.clear()
-    expect release("a") == CommandResult { stdout: "release requested for a\n" }
+    expect command("release a") == CommandResult { stdout: "release requested for a\n" }
     wait(1m)
     expect recorded() == "a1 a2" and status().starts_with("scans kept: 1, parcels parked: 1")
   })
@@ -852,17 +788,17 @@ test "a running worker releases just the parcel that the operator names" {
 test "one command releases several parcels" {
   at_depot(() => {
     Peers.refused = Set.of(["a1", "b1", "c1"])
-    expect forward("a1 b1 c1").exit_code == 3
+    expect forward(lines("a1 b1 c1")).exit_code == 3
     Peers.refused.clear()
-    expect release("c a").exit_code == 0
-    expect forward("").exit_code == 3 and recorded() == "a1 c1"
+    expect command("release c a").exit_code == 0
+    expect forward().exit_code == 3 and recorded() == "a1 c1"
   })
 }
 
 test "a release whose output is closed still requests every parcel" {
   at_depot(() => {
     Peers.refused = Set.of(["a1", "b1", "c1"])
-    expect forward("a1 b1 c1").exit_code == 3
+    expect forward(lines("a1 b1 c1")).exit_code == 3
     process = start_command("release --state state a b c")
     process.close_output()
     code = process.wait_for_exit(1s)
@@ -874,14 +810,13 @@ test "a release that can't make one of its requests says so, even if its output 
   is_closed = each(false, true)
   at_depot(() => {
     Peers.refused = Set.of(["a b1", "c1"])
-    expect run_command(run_arguments(), input: line("a b", 1) + line("c", 1)).exit_code == 3
-    saved = main_host().run_function(() => journal.read("state"))
-    name = requests.name_for(saved.lanes["c"]) else panic("it's parked")
-    write_file("state/releases/{name}/in-the-way", "")
+    expect forward(line("a b", 1) + line("c", 1)).exit_code == 3
+    path = request_file("c")
+    write_file("{path}/in-the-way", "")
 
     process = start_command("release --state state 'a b' c")
     if is_closed { process.close_output() }
-    expect process.wait_for_exit(1s) == 1 and process.stderr().contains(name)
+    expect process.wait_for_exit(1s) == 1 and process.stderr().contains(path)
     expect process.stdout() == if is_closed { "" } else { "release requested for \"a b\"\n" }
   })
 }
@@ -889,11 +824,11 @@ test "a release that can't make one of its requests says so, even if its output 
 // Parks the parcel, and then tries each word that `status` prints as the operand of `release`.
 fn can_be_released_from_status(parcel: Str) -> Bool {
   Peers.refused.add("{parcel}1")
-  expect run_command(run_arguments(), input: line(parcel, 1) + line(parcel, 2)).exit_code == 3
+  expect forward(line(parcel, 1) + line(parcel, 2)).exit_code == 3
   Peers.refused.clear()
   report = status()
-  report.words().any(word => release("-- {shlex.quote(word)}").exit_code == 0)
-    and forward("").exit_code == 0
+  report.words().any(word => command("release -- {shlex.quote(word)}").exit_code == 0)
+    and forward().exit_code == 0
     and Peers.recorded == ["{parcel}1", "{parcel}2"]
 }
 
@@ -909,18 +844,18 @@ test "what status prints is enough to release any parcel" (name: scans.Name, is_
 test "a rejected scan's identifier releases just its own parcel, and no other identifier does" {
   at_depot(() => {
     Peers.refused = Set.of(["a1", "b1"])
-    expect forward("a1 a2 b1").exit_code == 3
+    expect forward(lines("a1 a2 b1")).exit_code == 3
     Peers.refused.clear()
-    expect release(samples.scan("a", 2).id).exit_code == 1
-    expect release(samples.scan("b", 1).id).exit_code == 0
-    expect forward("").exit_code == 3 and recorded() == "b1"
+    expect command("release {samples.scan("a", 2).id}").exit_code == 1
+    expect command("release {samples.scan("b", 1).id}").exit_code == 0
+    expect forward().exit_code == 3 and recorded() == "b1"
   })
 }
 
 test "status gives the reason of the rejection that parked the parcel" {
   at_depot(() => {
     Peers.refused.add("a1")
-    _ = start_worker("a1")
+    _ = start_worker(lines("a1"))
     expect becomes_true(2s, () => calls_with("a1") == 2)
     Peers.reason = copy `"wrong depot"`.bytes
     wait(10s)
@@ -939,13 +874,13 @@ test "a rejection parks its parcel whatever its reason is, and status finds it b
     for (parcel, sent, _) in cases {
       Peers.refused.add("{parcel}1")
       Peers.reason = sent
-      process = start_worker("{parcel}1")
+      process = start_worker(lines("{parcel}1"))
       process.close_input()
       expect process.wait_for_exit(10s) == 3 and calls_with("{parcel}1") == 3
     }
 
     for (parcel, _, kept) in cases {
-      report = run_command("status --state state --reason {shlex.quote(kept)}").stdout.lines()
+      report = command("status --reason {shlex.quote(kept)}").stdout.lines()
       expect report.size == 4 and report[1].starts_with("parked {parcel} ")
     }
   })
@@ -958,7 +893,7 @@ test "status shows the rejected scan, with its place quoted like a name and its 
   at_depot(() => {
     Peers.refused.add("{parcel}1")
     input = line(parcel, 1).replace("08:00:00Z", given) + line(parcel, 2)
-    expect run_command(run_arguments(), input).exit_code == 3
+    expect forward(input).exit_code == 3
     expect status().lines()[3..] == ["  sorting at {place}, 2027-03-01T{sent}"]
   })
 }
@@ -966,10 +901,10 @@ test "status shows the rejected scan, with its place quoted like a name and its 
 test "a release waits for the next start" {
   at_depot(() => {
     Peers.refused.add("a1")
-    expect forward("a1 a2").exit_code == 3
+    expect forward(lines("a1 a2")).exit_code == 3
     Peers.refused.clear()
-    expect release("a").exit_code == 0 and status().contains("(release requested)")
-    expect forward("").exit_code == 0 and recorded() == "a1 a2"
+    expect command("release a").exit_code == 0 and status().contains("(release requested)")
+    expect forward().exit_code == 0 and recorded() == "a1 a2"
     expect status() == "scans kept: 0, parcels parked: 0\n"
   })
 }
@@ -977,10 +912,10 @@ test "a release waits for the next start" {
 test "a running worker acts on a release within a second" {
   at_depot(() => {
     Peers.refused.add("a1")
-    _ = start_worker("a1")
+    _ = start_worker(lines("a1"))
     wait(10s + each(0ms, 400ms, 800ms))
     Peers.refused.clear()
-    expect release("a").exit_code == 0
+    expect command("release a").exit_code == 0
     wait(1100ms)
     expect recorded() == "a1"
   })
@@ -992,7 +927,7 @@ test "trouble with the requests holds up no parcel, and releases work again with
   trouble = each(Trouble.all)
   at_depot(() => {
     Peers.refused.add("a1")
-    process = start_worker("a1")
+    process = start_worker(lines("a1"))
     wait(10s)
     stray = match trouble {
       :cannot_list => "state/releases"
@@ -1008,7 +943,7 @@ test "trouble with the requests holds up no parcel, and releases work again with
 
     if trouble is :cannot_list { remove_file(stray) }
     Peers.refused.clear()
-    expect release("a").exit_code == 0
+    expect command("release a").exit_code == 0
     wait(1m)
     expect recorded() == "a1 b1"
   })
@@ -1017,10 +952,10 @@ test "trouble with the requests holds up no parcel, and releases work again with
 test "a signal while a release is being saved loses nothing, and isn't logged as trouble" {
   at_depot(() => {
     Peers.refused.add("a1")
-    process = start_worker("a1")
+    process = start_worker(lines("a1"))
     wait(10s)
     Peers.refused.clear()
-    expect release("a").exit_code == 0
+    expect command("release a").exit_code == 0
     set_disk_fault(:slow(2s))
     wait(1500ms)
     process.signal(:term)
@@ -1028,21 +963,20 @@ test "a signal while a release is being saved loses nothing, and isn't logged as
     expect not process.stderr().contains("can't")
 
     set_disk_fault(:ok)
-    expect forward("").exit_code == 0 and recorded() == "a1"
+    expect forward().exit_code == 0 and recorded() == "a1"
   })
 }
 
 test "a request that's left over doesn't release a parcel that was parked again" {
   at_depot(() => {
     Peers.refused.add("a1")
-    _ = start_worker("a1")
+    _ = start_worker(lines("a1"))
     wait(10s)
-    saved = main_host().run_function(() => journal.read("state"))
-    name = requests.name_for(saved.lanes["a"]) else panic("it's parked")
+    path = request_file("a")
     for _ in 0..2 {
-      write_file("state/releases/{name}", "")
+      write_file(path, "")
       wait(10s)
-      expect calls_with("a1") == 6 and read_file("state/releases/{name}") is none
+      expect calls_with("a1") == 6 and read_file(path) is none
     }
   })
 }
@@ -1050,7 +984,7 @@ test "a request that's left over doesn't release a parcel that was parked again"
 test "a file in releases/ that isn't a request is left alone" {
   at_depot(() => {
     write_file("state/releases/v1.tar.gz", "the only copy")
-    expect forward("a1").exit_code == 0
+    expect forward(lines("a1")).exit_code == 0
     expect read_file("state/releases/v1.tar.gz") == "the only copy"
   })
 }
@@ -1071,9 +1005,9 @@ test "no command touches a file that the program didn't make" (noise: Text) {
   at_depot(() => {
     for path in paths { write_file(path, noise) }
     Peers.refused.add("a1")
-    expect forward("a1").exit_code == 3 and status().contains("parked a")
+    expect forward(lines("a1")).exit_code == 3 and status().contains("parked a")
     Peers.refused.clear()
-    expect release("a").exit_code == 0 and forward("").exit_code == 0
+    expect command("release a").exit_code == 0 and forward().exit_code == 0
     for path in paths { expect read_file(path) == noise }
   })
 }
@@ -1081,13 +1015,13 @@ test "no command touches a file that the program didn't make" (noise: Text) {
 test "nothing is released if a parcel isn't parked" {
   at_depot(() => {
     Peers.refused.add("a1")
-    _ = forward("a1 b1")
-    expect release("a b") == CommandResult {
+    _ = forward(lines("a1 b1"))
+    expect command("release a b") == CommandResult {
       exit_code: 1,
       stderr: "forwarder: parcel b isn't parked, so nothing was released\n",
     }
 
-    expect forward("").exit_code == 3 and calls_with("a1") == 3
+    expect forward().exit_code == 3 and calls_with("a1") == 3
   })
 }
 
@@ -1103,12 +1037,17 @@ test "operators can release and look while the worker is busy" {
   sim.set_max_delay(50ms)  // Otherwise a task may be resumed seconds late.
   at_depot(() => {
     Peers.refused = Set.of(["a1", "b1"])
-    process = start_worker("a1 a2 b1")
+    process = start_worker(lines("a1 a2 b1"))
     wait(10s)
     Peers.refused.clear()
     simulate(only: [], () => {
       process.type_text(lines("a3 c1 c2"))
-      _ = tasks.all(() => release("a"), () => release("a"), () => release("b"), () => status())
+      _ = tasks.all(
+        () => command("release a"),
+        () => command("release a"),
+        () => command("release b"),
+        () => status(),
+      )
       wait(2s)
     })
 
@@ -1120,7 +1059,7 @@ test "operators can release and look while the worker is busy" {
 
 test "a failing disk pauses the work, and loses nothing" {
   at_depot(() => {
-    process = start_worker("a1")
+    process = start_worker(lines("a1"))
     wait(1s)
     set_disk_fault(each(:full, :error))
     process.type_text(lines("a2 b1"))
@@ -1131,20 +1070,20 @@ test "a failing disk pauses the work, and loses nothing" {
 
     set_disk_fault(:ok)
     expect process.wait_for_exit(40s) == 0 and process.stderr().contains("saving works again")
-    expect forward("").exit_code == 0 and recorded() == "a1 a2 a3 b1" and Peers.calls.size == 4
+    expect forward().exit_code == 0 and recorded() == "a1 a2 a3 b1" and Peers.calls.size == 4
   })
 }
 
 test "a worker that starts on a full disk after a power cut carries on once there's room" {
   at_depot(() => {
     set_peer("tracking", :down)
-    _ = start_worker("a1")
+    _ = start_worker(lines("a1"))
     wait(1s)
     power_loss()
 
     set_peer("tracking", :ok)
     set_disk_fault(:full)
-    second = start_worker("a2")
+    second = start_worker(lines("a2"))
     second.close_input()
     wait(each(10s, 9m))
     expect second.stderr().contains("couldn't be copied at startup") and calls_with("a2") == 0
@@ -1156,7 +1095,7 @@ test "a worker that starts on a full disk after a power cut carries on once ther
 
 test "scans that can't be saved at shutdown are printed, ready to be fed in again" {
   at_depot(() => {
-    process = start_worker("a1")
+    process = start_worker(lines("a1"))
     wait(1s)
     set_disk_fault(:full)
     process.type_text(lines("a2"))
@@ -1166,7 +1105,7 @@ test "scans that can't be saved at shutdown are printed, ready to be fed in agai
     expect process.wait_for_exit(1s) == 143  // It ends by the signal.
 
     set_disk_fault(:ok)
-    expect run_command(run_arguments(), input: process.stdout()).exit_code == 0
+    expect forward(process.stdout()).exit_code == 0
     expect Peers.calls == ["a1", "a2", "a3"]
   })
 }
@@ -1174,7 +1113,7 @@ test "scans that can't be saved at shutdown are printed, ready to be fed in agai
 test "a stop on a failing disk doesn't print the scans that were saved before" {
   at_depot(() => {
     set_peer("tracking", :down)
-    process = start_worker("a1")
+    process = start_worker(lines("a1"))
     wait(1s)
     set_disk_fault(each(:full, :error))
     process.type_text(lines("a2"))
@@ -1188,7 +1127,7 @@ test "a stop on a failing disk doesn't print the scans that were saved before" {
 
 test "a stop is a success if the disk has room again by its last save" {
   at_depot(() => {
-    process = start_worker("")
+    process = start_worker()
     wait(1s)
     set_disk_fault(:full)
     process.signal(:term)
@@ -1199,25 +1138,25 @@ test "a stop is a success if the disk has room again by its last save" {
     }
 
     expect process.wait_for_exit(1s) == 0 and process.stderr().contains("saving works again")
-    expect forward("").exit_code == 0 and Peers.calls.size == 15
+    expect forward().exit_code == 0 and Peers.calls.size == 15
   })
 }
 
 test "a damaged journal stops the worker from starting" {
   at_depot(() => {
     Peers.refused.add("a1")
-    _ = forward("a1 a2")
+    _ = forward(lines("a1 a2"))
     var contents = read_file_bytes("state/journal.0") else panic("the journal is there")
     contents[contents.find_bytes("a2") else panic("a2 is saved")] = 'x'
     write_file("state/journal.0", contents)
-    expect forward("b1").exit_code == 1 and recorded() == ""
+    expect forward(lines("b1")).exit_code == 1 and recorded() == ""
   })
 }
 
 // The worker waits for as long as the disk is full or the service is down, so this stops it in the
 // end. Whatever happens, the fake service checks the order and the identifiers at every call.
-fn forward_or_stop(names: Str) {
-  process = start_worker(names)
+fn forward_or_stop(input: Str = "") {
+  process = start_worker(input)
   process.close_input()
   if process.wait_for_exit(1m) is not none { return }
   process.signal(:term)
@@ -1227,58 +1166,57 @@ fn forward_or_stop(names: Str) {
 test "whatever fails, saved scans are all delivered, in order" {
   at_depot(() => {
     set_peer("tracking", :down)
-    first = start_worker("a1 a2 b1")
+    first = start_worker(lines("a1 a2 b1"))
     wait(1s)
     first.signal(:term)
     expect first.wait_for_exit(1s) == 0
 
     set_peer("tracking", :ok)
-    simulate(() => forward_or_stop(""))
-    expect forward("a3").exit_code == 0 and recorded() == "a1 a2 a3 b1"
+    simulate(() => forward_or_stop())
+    expect forward(lines("a3")).exit_code == 0 and recorded() == "a1 a2 a3 b1"
   })
 }
 
 test "whatever fails, input that's fed in again is recognized" {
   at_depot(() => {
-    simulate(() => forward_or_stop("a1 b1 a2"))
-    expect forward("a1 b1 a2").exit_code == 0 and recorded() == "a1 a2 b1"
+    simulate(() => forward_or_stop(lines("a1 b1 a2")))
+    expect forward(lines("a1 b1 a2")).exit_code == 0 and recorded() == "a1 a2 b1"
   })
 }
 
 test "whatever fails, half a line doesn't keep the next start from working" {
   at_depot(() => {
     simulate(() => {
-      process = start_worker("")
-      process.type_text(lines("a1")[..30])
+      process = start_worker(lines("a1")[..30])
       wait(1s)
       process.signal(:term)
       expect process.wait_for_exit(10m) is not none
-      forward_or_stop("")
+      forward_or_stop()
     })
 
-    expect forward("a1").exit_code == 0 and Peers.calls == ["a1"]
+    expect forward(lines("a1")).exit_code == 0 and Peers.calls == ["a1"]
   })
 }
 
 test "whatever fails, a release that was confirmed isn't lost" {
   at_depot(() => {
     Peers.refused.add("a1")
-    expect forward("a1 a2").exit_code == 3
+    expect forward(lines("a1 a2")).exit_code == 3
     Peers.refused.clear()
-    expect release("a").exit_code == 0
-    simulate(() => forward_or_stop(""))
-    expect forward("").exit_code == 0 and recorded() == "a1 a2"
+    expect command("release a").exit_code == 0
+    simulate(() => forward_or_stop())
+    expect forward().exit_code == 0 and recorded() == "a1 a2"
   })
 }
 
 test "whenever the signal comes, a flaky service gets every scan in order" (delay_ms: u8) {
   at_depot(() => {
     set_peer("tracking", :flaky(40))
-    process = start_worker("a1 b1 a2 c1 b2 a3")
+    process = start_worker(lines("a1 b1 a2 c1 b2 a3"))
     wait(1ms * (Int(delay_ms) + 1))
     process.signal(:term)
     expect process.wait_for_exit(5s) == 0
-    expect forward("a4").exit_code == 0 and recorded() == "a1 a2 a3 a4 b1 b2 c1"
+    expect forward(lines("a4")).exit_code == 0 and recorded() == "a1 a2 a3 a4 b1 b2 c1"
   })
 }
 
@@ -1318,10 +1256,10 @@ fn forward_afresh(printed: Str) {
 test "a stop prints every scan that's held if the folder no longer has them" {
   (way, has_one_more) = (each(Spoiling.all), each(false, true))
   at_depot(() => {
-    expect forward("").exit_code == 0
+    expect forward().exit_code == 0
     copy_journal("state", "backup")
     Peers.refused.add("B1")
-    process = start_worker("B1 B2")
+    process = start_worker(lines("B1 B2"))
     wait(10s)
     set_peer("tracking", :down)
     for at in 0..99 { process.type_text(line("p{at % 33}-", at / 33 + 1)) }
@@ -1342,7 +1280,7 @@ test "a stop prints every scan that's held if the folder no longer has them" {
 test "so does a run that ends with its input" {
   at_depot(() => {
     Peers.refused.add("B1")
-    process = start_worker("B1 B2")
+    process = start_worker(lines("B1 B2"))
     wait(10s)
     spoil_folder(:removed)
     process.close_input()
@@ -1355,7 +1293,7 @@ test "so does a run that ends with its input" {
 test "a folder that's only moved away and back is as good as before" {
   at_depot(() => {
     Peers.refused.add("B1")
-    process = start_worker("B1 B2")
+    process = start_worker(lines("B1 B2"))
     wait(10s)
     main_host().run_function(() => io.rename("state", "away"))
     wait(2s)
@@ -1369,7 +1307,7 @@ test "a folder that's only moved away and back is as good as before" {
 test "a folder that's lost after a stop has printed unsaved scans has every scan printed after them" {
   at_depot(() => {
     set_peer("tracking", :down)
-    process = start_worker("a1")
+    process = start_worker(lines("a1"))
     wait(1s)
     damage_file("journal.0", :replace_with_copy)
     process.signal(:term)
@@ -1403,7 +1341,7 @@ test "whatever is done to the journal, before or during a stop, every scan is ke
   at_depot(() => {
     set_peer("tracking", :down)
     var fed: List<Text> = ["a", "b"]
-    process = start_worker("a1 b1")
+    process = start_worker(lines("a1 b1"))
     wait(1s)
     for happening in happenings.first_items(10) {
       match happening {
@@ -1435,7 +1373,7 @@ test "whatever is done to the journal, before or during a stop, every scan is ke
     } else {
       expect code == if process.stdout().is_empty() { 0 } else { 143 }
       set_peer("tracking", :ok)
-      expect run_command(run_arguments(), input: process.stdout()).exit_code == 0
+      expect forward(process.stdout()).exit_code == 0
     }
 
     expect Peers.recorded.size == fed.size and Peers.calls == Peers.recorded

@@ -79,7 +79,7 @@ pub fn at_depot(scene: fn()) {
   scenarios.run(program.main, autostart: false, scene)
 }
 
-pub fn run_arguments() -> Text { "run --state state --url {peer_address("tracking")}" }
+fn run_arguments() -> Text { "run --state state --url {peer_address("tracking")}" }
 
 // Runs a worker to its end.
 pub fn forward(input: [u8] = [], options: Str = "") -> CommandResult {
