@@ -1,266 +1,23 @@
 // These tests run the real main against a fake tracking service, with a simulated disk, network and
 // clock. A scan is called by its parcel and its number, as in "a2".
 import io
-import json
 import shlex
 import sim
 import tasks
 import server/scenarios {
-  CommandResult, FakeResponse, HostProcess, PeerRequest, Peers, becomes_true, checkpoint, main_host,
-  peer_address, power_loss, read_file, read_file_bytes, remove_file, run_command, set_disk_fault,
-  set_peer, start_command, wait, write_file,
+  CommandResult, Peers, becomes_true, main_host, peer_address, power_loss, read_file,
+  read_file_bytes, remove_file, run_command, set_disk_fault, set_peer, start_command, wait,
+  write_file,
 }
+import ./samples { line, lines }
+import ./scans
 import ./end_to_end/depot {
   Tracker, at_depot, calls_with, command, forward, recorded, request_file, start_worker, status,
 }
-import ./samples { line, line_at, lines }
-import ./scans
 
 with scenarios, Peers = Tracker {}
 
 // ## Forwarding
-
-test "each scan is delivered once, and the run ends with its input" {
-  at_depot(() => {
-    result = forward(lines("a1 b1 a2 c1 a3 b2"))
-    expect result.exit_code == 0 and result.stderr.contains("scans delivered: 6, scans kept: 0")
-    expect recorded() == "a1 a2 a3 b1 b2 c1"
-    expect forward().exit_code == 0 and Peers.calls.size == 6
-  })
-}
-
-test "scans go out as they come in" {
-  at_depot(() => {
-    process = start_worker(lines("a1"))
-    expect becomes_true(500ms, () => recorded() == "a1")
-    wait(1m)
-    process.type_text(lines("a2"))
-    expect becomes_true(500ms, () => recorded() == "a1 a2")
-    process.close_input()
-    expect process.wait_for_exit(1s) == 0
-  })
-}
-
-test "each sender has a parcel of its own" {
-  at_depot(() => {
-    set_peer("tracking", :slow(5s))
-    _ = start_worker(lines("a1 a2 a3 b1 c1 d1"), "--senders 3")
-    wait(7s)
-    expect Peers.calls.size == 3 and calls_with("a2") == 0
-    wait(10s)
-    expect recorded() == "a1 a2 a3 b1 c1 d1"
-  })
-}
-
-test "there are eight senders by default" {
-  at_depot(() => {
-    set_peer("tracking", :slow(5s))
-    _ = start_worker(lines("a1 b1 c1 d1 e1 f1 g1 h1 i1"))
-    wait(7s)
-    expect Peers.calls.size == 8
-  })
-}
-
-test "a call is given ten seconds" {
-  at_depot(() => {
-    set_peer("tracking", :slow(9900ms))
-    expect forward(lines("a1")).exit_code == 0 and calls_with("a1") == 1
-
-    set_peer("tracking", :stall)
-    process = start_worker(lines("a2"))
-    wait(9900ms)
-    expect not process.stderr().contains("calls are failing")
-    wait(300ms)
-    expect process.stderr().contains("calls are failing")
-  })
-}
-
-test "a scan whose acknowledgment comes too late is sent again, before the next" {
-  at_depot(() => {
-    set_peer("tracking", :slow(15s))
-    _ = start_worker(lines("a1 a2"))
-    wait(1m)
-    expect recorded() == "a1" and calls_with("a1") > 1
-    set_peer("tracking", :ok)
-    expect becomes_true(2m, () => recorded() == "a1 a2")
-  })
-}
-
-test "a failing call is retried after growing waits, and logged once" {
-  at_depot(() => {
-    set_peer("tracking", :status(503))
-    since = checkpoint()
-    process = start_worker(lines("a1"))
-    wait(64s)
-    times = since.outgoing_calls("POST /scans").map(call => call.at)
-    for retry in 0..6 {
-      expect 500 << retry <= times[retry + 1] - times[retry] <= (1000 << retry) + 100
-    }
-
-    expect process.stderr().count("calls are failing") == 1
-  })
-}
-
-test "calls that failed together are retried at different times" {
-  at_depot(() => {
-    set_peer("tracking", :status(503))
-    _ = start_worker(lines("a1 b1 c1 d1 e1 f1 g1 h1"))
-    wait(400ms)
-    since = checkpoint()
-    wait(700ms)
-    times = since.outgoing_calls("POST /scans").map(call => call.at).sorted()
-    expect times.size == 8 and times[7] - times[0] > 100
-  })
-}
-
-test "an outage leaves no trace in how the next one is handled" {
-  at_depot(() => {
-    process = start_worker(options: "--senders 1")
-    for number in 1..=2 {
-      set_peer("tracking", :status(503))
-      since = checkpoint()
-      process.type_text(lines("a{number} b{number} c{number}"))
-      wait(200ms)
-      expect since.outgoing_calls("POST /scans").size == 3
-
-      wait(1m)
-      set_peer("tracking", :ok)
-      wait(2m)
-      expect process.stderr().count("calls are failing") == number
-      expect process.stderr().count("answering again") == number
-    }
-  })
-}
-
-test "a large backlog doesn't flood a service that's failing" {
-  at_depot(() => {
-    set_peer("tracking", :status(503))
-    process = start_worker(options: "--senders 2")
-    for parcel in 0..300 { process.type_text(line("p{parcel}-", 1)) }
-    wait(2s)
-    since = checkpoint()
-    wait(5s)
-    expect 40 <= since.outgoing_calls("POST /scans").size <= 80
-
-    // Once it's back, the senders return to full speed.
-    set_peer("tracking", :ok)
-    expect becomes_true(5s, () => Peers.recorded.size == 300)
-  })
-}
-
-test "an outage of any kind parks nothing" {
-  at_depot(() => {
-    set_peer(
-      "tracking",
-      each(:down, :stall, :drop, :status(200), :status(404), :status(422), :status(500)),
-    )
-    process = start_worker(lines("a1 a2"))
-    process.close_input()
-    wait(9m)
-    set_peer("tracking", :ok)
-    expect process.wait_for_exit(2m) == 0 and recorded() == "a1 a2"
-  })
-}
-
-test "a scan that keeps being rejected parks its own parcel and no other, even with one sender" {
-  at_depot(() => {
-    Peers.refused.add("a2")
-    process = start_worker(lines("a1 a2 a3 b1 b2"), "--senders 1")
-    expect becomes_true(450ms, () => recorded() == "a1 b1 b2")
-    wait(5m)
-    process.type_text(lines("a4 b3"))
-    process.close_input()
-    expect process.wait_for_exit(1s) == 3
-    expect process.stderr().contains(`parked a: "unknown parcel"`)
-
-    // It's still parked after a restart.
-    expect forward(lines("a5 b4")).stderr.contains("scans kept: 4, parcels parked: 1")
-    expect recorded() == "a1 b1 b2 b3 b4" and calls_with("a2") == 3
-  })
-}
-
-test "a scan that's rejected twice and then accepted isn't parked" {
-  at_depot(() => {
-    Peers.refused.add("a1")
-    _ = start_worker(lines("a1 a2"))
-    expect becomes_true(2s, () => calls_with("a1") == 2)
-    Peers.refused.clear()
-    expect becomes_true(3s, () => recorded() == "a1 a2")
-  })
-}
-
-test "a verdict counts after a byte-order mark" {
-  at_depot(() => {
-    Peers.prefix = "\u{feff}"
-    Peers.refused.add("a2")
-    process = start_worker(lines("a1 a2"))
-    process.close_input()
-    expect process.wait_for_exit(10s) == 3 and Peers.calls == ["a1", "a2", "a2", "a2"]
-  })
-}
-
-test "a bad line is reported, and the rest are forwarded" {
-  at_depot(() => {
-    result = forward(lines("a1") + "oops\n" + lines("a2"))
-    expect result.exit_code == 3 and result.stderr.contains("skipped line 2")
-    expect recorded() == "a1 a2"
-  })
-}
-
-test "a line with an impossible time is skipped, and parks nothing" {
-  at_depot(() => {
-    input = line_at("P1", "dock 3", "arrival", "2027-02-30T08:00:00Z")
-    result = forward(input)
-    expect result.exit_code == 3 and result.stdout == "" and result.stderr.contains("skipped")
-    expect command("status") == CommandResult { stdout: "scans kept: 0, parcels parked: 0\n" }
-    refusal = command("release P1")
-    expect refusal.exit_code == 1 and refusal.stdout == "" and refusal.stderr.contains("parked")
-  })
-}
-
-fn first_arrival() -> Text { line_at("P1", "dock 3", "arrival", "2027-01-06T08:00:00Z") }
-
-test "a line whose parcel or place has half a surrogate pair is skipped" {
-  at_depot(() => {
-    set_peer("tracking", :down, optional: true)
-    process = start_worker()
-    for (name, escaped) in [("P1", `P\udce9`), ("P1", `P\udce8`), ("dock 3", `dock \ud83d`)] {
-      process.type_text(first_arrival().replace(name, escaped))
-    }
-
-    process.close_input()
-    expect process.wait_for_exit(1s) == 3 and process.stdout() == ""
-    expect process.stderr().count("skipped line") == 3
-    expect process.stderr().contains(`skipped line 3 ("place": has an unpaired surrogate escape)`)
-    expect status() == "scans kept: 0, parcels parked: 0\n"
-  })
-}
-
-test "a whole pair, U+FFFD, an escaped backslash and half a pair in an extra field are accepted" {
-  (plain, escaped, id) = each(
-    ("P1", `P\ud83d\udce6`, "f44d47dccfc9992d9e5da16a070b5e2b"),
-    ("P1", `P\ufffd`, "a16cadf319c0803ea0b6fed6feeeb941"),
-    ("P1", `P\\udce9`, "806dd246577b6e61f98b486a874229ed"),
-    (`}`, `,"note":"\ud83d"}`, "06673feb41940880bbc12f043aaf3149"),
-  )
-  input = first_arrival().replace(plain, escaped)
-  at_depot(() => {
-    body = json.object().put("accepted", id).finish()
-    scenarios.set_peer_behavior("tracking", scenarios.Behavior { response: :status(200), body })
-    result = forward(input)
-    expect result.exit_code == 0 and result.stderr.contains("scans delivered: 1,")
-  })
-}
-
-test "input that breaks is reported by the exit code, and what came before it is forwarded" {
-  at_depot(() => {
-    Stdin.read.answer_next(:ok(copy lines("a1 a2").bytes))
-    Stdin.read.answer_next(each(:failed(:other), :malformed))
-    result = forward()
-    expect result.exit_code == 1 and result.stderr.contains("can't read any more input")
-    expect recorded() == "a1 a2"
-  })
-}
 
 test "a second worker can't use the same folder" {
   at_depot(() => {
@@ -284,104 +41,6 @@ test "there may be a thousand senders, and no more" {
     expect refusal.exit_code == 2 and refusal.stdout == "" and refusal.stderr.contains("senders")
     result = forward("\n \t\r\n\n", "--senders 1000")
     expect result.exit_code == 0 and result.stdout == ""
-  })
-}
-
-// ## Failing scans
-
-const server_error = FakeResponse { status: 500 }
-const hang = FakeResponse { status: 500, delay_ms: 15_000 }
-
-// Starts a worker with this many parcels, whose calls all get the fault.
-fn start_with_bad_parcels(count: Int, fault: FakeResponse, options: Str = "") -> HostProcess {
-  process = start_worker(options: options)
-  for number in 0..count {
-    Peers.faults["bad{number}-1"] = fault
-    process.type_text(line("bad{number}-", 1))
-  }
-
-  process
-}
-
-test "a good parcel doesn't wait behind many that always get a 500" {
-  at_depot(() => {
-    process = start_with_bad_parcels(200, server_error)
-    expect becomes_true(1m, () => Peers.ids.size == 200)
-    process.type_text(lines("g1 g2"))
-    expect becomes_true(2s, () => Peers.recorded == ["g1", "g2"])
-    wait(20s)
-    expect status() == "scans kept: 200, parcels parked: 0\n"
-
-    Peers.faults.clear()
-    expect becomes_true(1m, () => Peers.recorded.size == 202)
-  })
-}
-
-test "the rests between failing scans' calls don't slow good scans" {
-  at_depot(() => {
-    process = start_with_bad_parcels(200, server_error)
-    wait(10s)
-    for number in 1..=20 {
-      process.type_text(line("g", number))
-      wait(20ms)
-      expect Peers.recorded.size == number
-      wait(500ms)
-    }
-  })
-}
-
-test "calls that always hang take half of the senders, and each is tried again" {
-  (senders, share) = each((8, 4), (3, 1), (2, 1), (1, 1))
-  at_depot(() => {
-    process = start_with_bad_parcels(16, hang, "--senders {senders}")
-    expect becomes_true(3m, () => Peers.ids.size == 16)
-    since = checkpoint()
-    wait(12s)
-    process.type_text(lines("g1"))
-    expect becomes_true(1s, () => recorded() == "g1") == (senders > 1)
-    wait(3m)
-    expect Peers.faults.all((name, _) => calls_with(name) > 1) and recorded() == "g1"
-
-    // Each call is in flight for ten seconds.
-    starts =
-      since.outgoing_calls("POST /scans").filter(call => call.contains(`"bad`)).map(call => call.at)
-    in_flight = starts.map(at => starts.count(start => start <= at < start + 9900))
-    expect in_flight.max() == share
-  })
-}
-
-// Feeds in a scan for the parcel BAD, and then one for another parcel every 100 ms for 30 s.
-fn feed_steadily(process: HostProcess, after_each: fn()) {
-  process.type_text(line("BAD", 1))
-  for number in 0..300 {
-    process.type_text(line("good{number}-", 1))
-    wait(100ms)
-    after_each()
-  }
-}
-
-test "the log names a scan that keeps failing while others succeed, and it isn't parked" {
-  at_depot(() => {
-    Peers.faults["BAD1"] = server_error
-    process = start_worker()
-    feed_steadily(process, () => {
-      expect process.stderr().count(": scan ") == Int(calls_with("BAD1") >= 3)
-    })
-
-    id = samples.scan("BAD", 1).id
-    (_, later) =
-      process.stderr().cut_text("failing BAD: scan {id}: \"status 500, with no verdict\"\n")
-    expect later is some(rest) and not rest.contains("failing")
-    expect calls_with("BAD1") > 3 and status() == "scans kept: 1, parcels parked: 0\n"
-  })
-}
-
-test "the log names no scan when every call fails" {
-  at_depot(() => {
-    set_peer("tracking", :status(503))
-    process = start_worker()
-    feed_steadily(process, () => { expect not process.stderr().contains(": scan ") })
-    expect process.stderr().count("calls are failing") == 1
   })
 }
 

@@ -6,15 +6,15 @@ import system
 import tasks
 import time
 import server/scenarios {
-  CommandResult, Peers, check_concurrent, power_loss, set_disk_fault, set_peer, peer_address,
-  read_file, start_command, wait, write_file,
+  CommandResult, Peers, check_concurrent, peer_address, power_loss, read_file, set_disk_fault,
+  set_peer, start_command, wait, write_file,
 }
+import ./samples { line_at, lines_at }
+import ./scans { Scan }
 import ./end_to_end/depot {
   Tracker, at_depot, command, delivered, forward, history, id_of, park, request_file, sent_by_a_run,
   start_worker, status,
 }
-import ./samples { line_at, lines_at }
-import ./scans
 
 with scenarios, Peers = Tracker { expects_numbered_scans: false }
 
