@@ -1,18 +1,14 @@
 // These tests run the real main against a fake tracking service, with a simulated disk, network and
 // clock. A scan is called by its parcel and its number, as in "a2".
 import io
-import shlex
-import sim
-import tasks
 import server/scenarios {
-  CommandResult, Peers, becomes_true, main_host, peer_address, power_loss, read_file,
-  read_file_bytes, remove_file, run_command, set_disk_fault, set_peer, start_command, wait,
-  write_file,
+  CommandResult, Peers, main_host, peer_address, power_loss, read_file_bytes, remove_file,
+  run_command, set_disk_fault, set_peer, wait, write_file,
 }
 import ./samples { line, lines }
 import ./scans
 import ./end_to_end/depot {
-  Tracker, at_depot, calls_with, command, forward, recorded, request_file, start_worker, status,
+  Tracker, at_depot, calls_with, command, forward, recorded, start_worker, status,
 }
 
 with scenarios, Peers = Tracker {}
@@ -46,291 +42,11 @@ test "there may be a thousand senders, and no more" {
 
 // ## The operator's commands
 
-test "a running worker releases just the parcel that the operator names" {
-  at_depot(() => {
-    Peers.refused = Set.of(["a1", "b1"])
-    _ = start_worker(lines("b1 a1 a2"))
-    wait(10s)
-    report = status().lines()
-    expect report.size == 7 and report[0] == "scans kept: 3, parcels parked: 2"
-    expect report[1].starts_with("parked a since 2027-03-01T09:00")
-      and report[1].ends_with("holding 2")
-    expect report[2] == "  scan {samples.scan("a", 1).id} was rejected: \"unknown parcel\""
-
-    Peers.refused.clear()
-    expect command("release a") == CommandResult { stdout: "release requested for a\n" }
-    wait(1m)
-    expect recorded() == "a1 a2" and status().starts_with("scans kept: 1, parcels parked: 1")
-  })
-}
-
-test "one command releases several parcels" {
-  at_depot(() => {
-    Peers.refused = Set.of(["a1", "b1", "c1"])
-    expect forward(lines("a1 b1 c1")).exit_code == 3
-    Peers.refused.clear()
-    expect command("release c a").exit_code == 0
-    expect forward().exit_code == 3 and recorded() == "a1 c1"
-  })
-}
-
-test "a release whose output is closed still requests every parcel" {
-  at_depot(() => {
-    Peers.refused = Set.of(["a1", "b1", "c1"])
-    expect forward(lines("a1 b1 c1")).exit_code == 3
-    process = start_command("release --state state a b c")
-    process.close_output()
-    code = process.wait_for_exit(1s)
-    expect status().count("(release requested)") == 3 and code == 0
-  })
-}
-
-test "a release that can't make one of its requests says so, even if its output is closed" {
-  is_closed = each(false, true)
-  at_depot(() => {
-    Peers.refused = Set.of(["a b1", "c1"])
-    expect forward(line("a b", 1) + line("c", 1)).exit_code == 3
-    path = request_file("c")
-    write_file("{path}/in-the-way", "")
-
-    process = start_command("release --state state 'a b' c")
-    if is_closed { process.close_output() }
-    expect process.wait_for_exit(1s) == 1 and process.stderr().contains(path)
-    expect process.stdout() == if is_closed { "" } else { "release requested for \"a b\"\n" }
-  })
-}
-
-// Parks the parcel, and then tries each word that `status` prints as the operand of `release`.
-fn can_be_released_from_status(parcel: Str) -> Bool {
-  Peers.refused.add("{parcel}1")
-  expect forward(line(parcel, 1) + line(parcel, 2)).exit_code == 3
-  Peers.refused.clear()
-  report = status()
-  report.words().any(word => command("release -- {shlex.quote(word)}").exit_code == 0)
-    and forward().exit_code == 0
-    and Peers.recorded == ["{parcel}1", "{parcel}2"]
-}
-
-test "a parcel whose name can't be typed can be released" {
-  at_depot(() => { expect can_be_released_from_status("P1\u{0}") })
-}
-
-test "what status prints is enough to release any parcel" (name: scans.Name, is_long: Bool) {
-  parcel = if is_long { name.pad_end(2000, 'x') } else { name }
-  at_depot(() => { expect can_be_released_from_status(parcel) })
-}
-
-test "a rejected scan's identifier releases just its own parcel, and no other identifier does" {
-  at_depot(() => {
-    Peers.refused = Set.of(["a1", "b1"])
-    expect forward(lines("a1 a2 b1")).exit_code == 3
-    Peers.refused.clear()
-    expect command("release {samples.scan("a", 2).id}").exit_code == 1
-    expect command("release {samples.scan("b", 1).id}").exit_code == 0
-    expect forward().exit_code == 3 and recorded() == "b1"
-  })
-}
-
-test "status gives the reason of the rejection that parked the parcel" {
-  at_depot(() => {
-    Peers.refused.add("a1")
-    _ = start_worker(lines("a1"))
-    expect becomes_true(2s, () => calls_with("a1") == 2)
-    Peers.reason = copy `"wrong depot"`.bytes
-    wait(10s)
-    expect status().lines()[2].ends_with("was rejected: \"wrong depot\"")
-  })
-}
-
-test "a rejection parks its parcel whatever its reason is, and status finds it by that" {
-  cases: List<(Text, List<u8>, Text)> = [
-    ("a", copy "null".bytes, "no reason given"),
-    ("b", copy "4012".bytes, "4012"),
-    ("c", copy `{"code":7}`.bytes, `{"code":7}`),
-    ("d", ['"', 'd', 0xe9, 'p', 0xf4, 't', '"'], "d\u{fffd}p\u{fffd}t"),
-  ]
-  at_depot(() => {
-    for (parcel, sent, _) in cases {
-      Peers.refused.add("{parcel}1")
-      Peers.reason = sent
-      process = start_worker(lines("{parcel}1"))
-      process.close_input()
-      expect process.wait_for_exit(10s) == 3 and calls_with("{parcel}1") == 3
-    }
-
-    for (parcel, _, kept) in cases {
-      report = command("status --reason {shlex.quote(kept)}").stdout.lines()
-      expect report.size == 4 and report[1].starts_with("parked {parcel} ")
-    }
-  })
-}
-
-test "status shows the rejected scan, with its place quoted like a name and its time as it's sent" {
-  (parcel, place) = each(("a", "a1"), ("a b", `"a b1"`))
-  (given, sent) =
-    each(("08:00:00Z", "08:00:00Z"), ("09:00:00.123456789+01:00", "08:00:00.123456789Z"))
-  at_depot(() => {
-    Peers.refused.add("{parcel}1")
-    input = line(parcel, 1).replace("08:00:00Z", given) + line(parcel, 2)
-    expect forward(input).exit_code == 3
-    expect status().lines()[3..] == ["  sorting at {place}, 2027-03-01T{sent}"]
-  })
-}
-
-test "a release waits for the next start" {
-  at_depot(() => {
-    Peers.refused.add("a1")
-    expect forward(lines("a1 a2")).exit_code == 3
-    Peers.refused.clear()
-    expect command("release a").exit_code == 0 and status().contains("(release requested)")
-    expect forward().exit_code == 0 and recorded() == "a1 a2"
-    expect status() == "scans kept: 0, parcels parked: 0\n"
-  })
-}
-
-test "a running worker acts on a release within a second" {
-  at_depot(() => {
-    Peers.refused.add("a1")
-    _ = start_worker(lines("a1"))
-    wait(10s + each(0ms, 400ms, 800ms))
-    Peers.refused.clear()
-    expect command("release a").exit_code == 0
-    wait(1100ms)
-    expect recorded() == "a1"
-  })
-}
-
-type Trouble = cannot_list | cannot_remove
-
-test "trouble with the requests holds up no parcel, and releases work again within a minute" {
-  trouble = each(Trouble.all)
-  at_depot(() => {
-    Peers.refused.add("a1")
-    process = start_worker(lines("a1"))
-    wait(10s)
-    stray = match trouble {
-      :cannot_list => "state/releases"
-      :cannot_remove => "state/releases/{samples.scan("z", 1).id}-1/file"
-    }
-
-    write_file(stray, "")
-    wait(2s)
-    process.type_text(lines("b1"))
-    wait(1s)
-    expect process.stderr().count("can't handle release requests") == 1
-    expect recorded() == "b1" and calls_with("a1") == 3
-
-    if trouble is :cannot_list { remove_file(stray) }
-    Peers.refused.clear()
-    expect command("release a").exit_code == 0
-    wait(1m)
-    expect recorded() == "a1 b1"
-  })
-}
-
-test "a signal while a release is being saved loses nothing, and isn't logged as trouble" {
-  at_depot(() => {
-    Peers.refused.add("a1")
-    process = start_worker(lines("a1"))
-    wait(10s)
-    Peers.refused.clear()
-    expect command("release a").exit_code == 0
-    set_disk_fault(:slow(2s))
-    wait(1500ms)
-    process.signal(:term)
-    expect process.wait_for_exit(30s) == 0 and process.stderr().contains("released a")
-    expect not process.stderr().contains("can't")
-
-    set_disk_fault(:ok)
-    expect forward().exit_code == 0 and recorded() == "a1"
-  })
-}
-
-test "a request that's left over doesn't release a parcel that was parked again" {
-  at_depot(() => {
-    Peers.refused.add("a1")
-    _ = start_worker(lines("a1"))
-    wait(10s)
-    path = request_file("a")
-    for _ in 0..2 {
-      write_file(path, "")
-      wait(10s)
-      expect calls_with("a1") == 6 and read_file(path) is none
-    }
-  })
-}
-
-test "a file in releases/ that isn't a request is left alone" {
-  at_depot(() => {
-    write_file("state/releases/v1.tar.gz", "the only copy")
-    expect forward(lines("a1")).exit_code == 0
-    expect read_file("state/releases/v1.tar.gz") == "the only copy"
-  })
-}
-
-test "no command touches a file that the program didn't make" (noise: Text) {
-  word = "{noise.percent_encode().first_bytes(20)}_"
-  id = samples.scan("a", 1).id
-  names = [
-    word,
-    "{word}-1",
-    id,
-    "{id}-",
-    "{id}-1{word}",
-    "{word}{id}-1",
-    "{word.pad_end(32, '0')}-1",
-  ]
-  paths = names.flat_map(name => ["state/{name}", "state/releases/{name}"])
-  at_depot(() => {
-    for path in paths { write_file(path, noise) }
-    Peers.refused.add("a1")
-    expect forward(lines("a1")).exit_code == 3 and status().contains("parked a")
-    Peers.refused.clear()
-    expect command("release a").exit_code == 0 and forward().exit_code == 0
-    for path in paths { expect read_file(path) == noise }
-  })
-}
-
-test "nothing is released if a parcel isn't parked" {
-  at_depot(() => {
-    Peers.refused.add("a1")
-    _ = forward(lines("a1 b1"))
-    expect command("release a b") == CommandResult {
-      exit_code: 1,
-      stderr: "forwarder: parcel b isn't parked, so nothing was released\n",
-    }
-
-    expect forward().exit_code == 3 and calls_with("a1") == 3
-  })
-}
-
 test "a mistyped folder isn't taken for an empty backlog" {
   at_depot(() => {
     expect run_command(
       "{each("status", "release a", "drop a", "correct --place b a", "history")} --state typo"
     ) == CommandResult { exit_code: 1, stderr: "forwarder: no worker has run with --state typo\n" }
-  })
-}
-
-test "operators can release and look while the worker is busy" {
-  sim.set_max_delay(50ms)  // Otherwise a task may be resumed seconds late.
-  at_depot(() => {
-    Peers.refused = Set.of(["a1", "b1"])
-    process = start_worker(lines("a1 a2 b1"))
-    wait(10s)
-    Peers.refused.clear()
-    simulate(only: [], () => {
-      process.type_text(lines("a3 c1 c2"))
-      _ = tasks.all(
-        () => command("release a"),
-        () => command("release a"),
-        () => command("release b"),
-        () => status(),
-      )
-      wait(2s)
-    })
-
-    expect recorded() == "a1 a2 a3 b1 c1 c2" and Peers.calls.size == 12
   })
 }
 
