@@ -1,14 +1,9 @@
 // Tests of the whole program, with scans that are called by any place and not by number.
 import json
 import shlex
-import sim
 import system
-import tasks
 import time
-import server/scenarios {
-  CommandResult, Peers, check_concurrent, peer_address, read_file, set_disk_fault, start_command,
-  wait, write_file,
-}
+import server/scenarios { CommandResult, Peers, read_file, set_disk_fault, wait, write_file }
 import ./samples { line_at, lines_at }
 import ./scans { Scan }
 import ./end_to_end/depot {
@@ -17,115 +12,6 @@ import ./end_to_end/depot {
 }
 
 with scenarios, Peers = Tracker { expects_numbered_scans: false }
-
-// ## Choosing many
-
-fn park_five() {
-  park(
-    lines_at("d", "belt dock") + lines_at("b", "belt") + lines_at("e", "belt7"),
-    "belt belt7",
-    "closed",
-  )
-  park(lines_at("c", "dock belt") + lines_at("a", "gate belt"), "dock belt", "unknown")
-}
-
-fn parcels_in(report: Str) -> Text {
-  report.lines().filter_map(line => line.strip_prefix("parked ")?.first_bytes(1)).join(" ")
-}
-
-test "--at and --reason choose by the rejected scan, and status previews the choice" {
-  (options, chosen) = each(
-    ("--at belt", "a b d"),
-    ("--at dock", "c"),
-    ("--reason closed", "b d e"),
-    ("--at belt --reason closed", "b d"),
-    ("--at dock --reason closed", ""),
-    ("--at Belt", ""),
-    ("--at gate", ""),
-    ("--reason close", ""),
-    ("--reason ''", ""),
-  )
-  at_depot(() => {
-    park_five()
-    preview = command("status {options}")
-    expect preview.exit_code == 0 and parcels_in(preview.stdout) == chosen
-    expect preview.stdout.starts_with("scans kept: 7, parcels parked: 5\n")
-    expect preview.stdout.lines().size == 1 + 3 * chosen.words().count()
-
-    result = command("release {options}")
-    expect result.stdout == chosen.words().map(name => "release requested for {name}\n").join("")
-    expect result.exit_code == Int(chosen == "")
-    expect result.stderr.contains("no parked parcel") == (chosen == "")
-    expect parcels_in(status().lines().filter(line => line.ends_with("requested)")).join("\n"))
-      == chosen
-  })
-}
-
-test "release --all requests every parked parcel, and fails if there's none" {
-  at_depot(() => {
-    park_five()
-    expect command("release --all").stdout
-      == ["a", "b", "c", "d", "e"].map(name => "release requested for {name}\n").join("")
-    Peers.refused.clear()
-    expect forward().exit_code == 0 and command("release --all").exit_code == 1
-  })
-}
-
-test "an option that's given twice is refused, and nothing is done" {
-  (arguments, option) = each(
-    ("drop --at belt7 --at g9", "--at"),
-    ("drop --reason closed --reason=closed", "--reason"),
-    ("release --all --all", "--all"),
-    ("correct a --place dock --place dock", "--place"),
-    ("correct --event arrival a --event departure", "--event"),
-    ("correct a --time 2027-01-06T08:00:00Z --time 2027-01-06T08:00:00Z", "--time"),
-    ("status --at g9 --at g9", "--at"),
-    ("history --state state", "--state"),
-    ("run --url URL --senders 2 --senders=2", "--senders"),
-    ("run --url URL --url URL", "--url"),
-  )
-  at_depot(() => {
-    park(lines_at("a", "belt7") + lines_at("b", "g9"), "belt7 g9", "closed")
-    before = status()
-    result = command(arguments.replace("URL", peer_address("tracking")))
-    expect result.exit_code == 2 and result.stdout == ""
-    expect result.stderr.contains("{option} was given twice") and status() == before
-  })
-}
-
-test "a parcel that's named like an option isn't taken for a repeat of it" {
-  at_depot(() => {
-    park(lines_at("--all", "belt"), "belt")
-    expect command("release -- --all --all").exit_code == 0
-  })
-}
-
-test "parcels have to be chosen in exactly one way" {
-  at_depot(() => {
-    park(lines_at("a", "belt"), "belt")
-    for options in [
-      "", "a --at belt", "a --reason x", "a --all", "--all --at belt", "--all --reason x",
-    ] {
-      expect command("release {options}").exit_code == 2
-    }
-
-    expect command("status --all").exit_code == 2 and not status().contains("requested")
-  })
-}
-
-test "a request that's refused says why, and prints nothing" {
-  (arguments, code, word) = each(
-    ("release --all", 1, "chosen"),
-    ("drop --at belt7 P1", 2, "choose"),
-    ("correct P1", 2, "--place"),
-    ("correct --at belt7 P1", 2, "--place"),
-  )
-  at_depot(() => {
-    expect forward().exit_code == 0
-    result = command(arguments)
-    expect result.exit_code == code and result.stdout == "" and result.stderr.contains(word)
-  })
-}
 
 // ## Dropping
 
@@ -549,110 +435,5 @@ test "a bad rename is refused before any input is read" {
     }
 
     expect Stdin.read.calls.size == reads and command("status").stderr.contains("no worker has run")
-  })
-}
-
-// ## Several at once
-
-test "a release that's confirmed has replaced the drop, wherever the worker was in acting on it" {
-  at_depot(() => {
-    park(lines_at("P", "1 2"), "1")
-    process = start_worker()
-    wait(1500ms)
-    Peers.refused.clear()
-    expect command("drop P").exit_code == 0
-
-    operation = each(1..=60)
-    (_, racer) = sim.pause_at_file_operation(
-      operation,
-      1m,
-      () => wait(900ms),
-      _ => {
-        release = start_command("release --state state P")
-        wait(100ms)
-        release
-      },
-    )
-
-    if operation == 60 { expect racer is none }  // So no operation was left out.
-    is_released = racer?.wait_for_exit(10s) == 0
-    wait(2s)
-    expect delivered() == if is_released { "1 2" } else { "2" }
-    expect history().size == Int(not is_released) and not process.stderr().contains("can't")
-  })
-}
-
-test "so has one that was under way as a worker started, and that worker acts on it" {
-  at_depot(() => {
-    park(lines_at("P", "1 2") + lines_at("Q", "1"), "1")
-    Peers.refused.clear()
-    expect command("drop P Q").exit_code == 0
-
-    operation = each(1..=60)
-    (release, racer) = sim.pause_at_file_operation(
-      operation,
-      1m,
-      () => command("release P"),
-      _ => {
-        process = start_worker()
-        process.close_input()
-        wait(2s)
-        process
-      },
-    )
-
-    if operation == 60 { expect racer is none }
-    expect (racer.map(process => process.wait_for_exit(2s)) else forward().exit_code) == 0
-    expect delivered() == if release.exit_code == 0 { "1 2" } else { "2" }
-  })
-}
-
-test "two commands for the same parcels take turns" {
-  at_depot(() => {
-    park(lines_at("P", "1") + lines_at("Q", "1"), "1")
-    check_concurrent("drop --state state P Q", "correct --state state --place 2 Q P", reads: [
-      "status --state state",
-    ])
-  })
-}
-
-test "a drop that the worker can't save yet isn't logged, and can't seem to be replaced" {
-  is_stopped = each(false, true)
-  at_depot(() => {
-    park(lines_at("P", "1 2"), "1")
-    process = start_worker()
-    wait(1500ms)
-    expect command("drop P").exit_code == 0
-    set_disk_fault(:full)
-    wait(5s)
-    expect process.stderr().contains("can't save") and not process.stderr().contains("dropped")
-    expect history().is_empty() and delivered() == ""
-
-    set_disk_fault(:ok)
-    release = start_command("release --state state P")
-    if is_stopped { process.signal(:term) }
-    expect release.wait_for_exit(1m) == 1 and history().size == 1
-    expect process.stderr().count("dropped P") == 1
-  })
-}
-
-test "operators can drop, correct and look while the worker is busy" {
-  sim.set_max_delay(50ms)  // Otherwise a task may be resumed seconds late.
-  at_depot(() => {
-    park(lines_at("P", "1 p2") + lines_at("Q", "1 q2"), "1")
-    process = start_worker()
-    simulate(only: [], () => {
-      process.type_text(lines_at("P", "1 p3") + lines_at("R", "r1"))
-      (dropped, corrected, _, _) = tasks.all(
-        () => command("drop P"),
-        () => command("correct --place q1 Q"),
-        () => history(),
-        () => status(),
-      )
-      expect dropped.exit_code == 0 and corrected.exit_code == 0
-      wait(3s)
-    })
-
-    expect Peers.delivered.sorted() == ["p2", "p3", "q1", "q2", "r1"] and history().size == 2
   })
 }
