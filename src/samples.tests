@@ -32,3 +32,17 @@ pub fn lines(names: Str) -> Text {
 pub fn scan(parcel: Str, number: Int) -> Scan {
   scans.parse(line(parcel, number)) catch e { panic("a sample is a valid scan: {e}") }
 }
+
+// README.md's example, and the identifiers of its second parcel's scans.
+pub const first_parcel = """
+  \{"parcel":"P1","event":"arrival","place":"dock 3","time":"2027-01-06T08:00:00Z"}
+  \{"parcel":"P1","event":"departure","place":"gate 9","time":"2027-01-06T08:30:00Z"}
+
+  """
+pub const second_parcel = """
+  \{"parcel":"P2","event":"arrival","place":"nowhere","time":"2027-01-06T08:00:05Z"}
+  \{"parcel":"P2","event":"sorting","place":"belt 1","time":"2027-01-06T08:02:00Z"}
+
+  """
+pub const rejected_id = "fccd23a3b6479d96960d633c4897c15f"
+pub const sorting_id = "3bd8d954b73935d938d17a162311b224"
