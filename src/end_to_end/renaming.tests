@@ -1,18 +1,16 @@
-// Tests of the whole program, with scans that are called by any place and not by number.
+// The --rename option of `run`.
 import json
 import shlex
 import system
 import server/scenarios { Peers, set_disk_fault, wait }
-import ./samples { first_parcel, line_at, lines_at, rejected_id, second_parcel, sorting_id }
-import ./scans { Scan }
-import ./end_to_end/depot {
+import ../samples { first_parcel, line_at, lines_at, rejected_id, second_parcel, sorting_id }
+import ../scans { Scan }
+import ./depot {
   Tracker, at_depot, command, delivered, forward, history, id_of, park, sent_by_a_run, start_worker,
   status,
 }
 
 with scenarios, Peers = Tracker { expects_numbered_scans: false }
-
-// ## Renaming
 
 test "scans are renamed as they come in, and each rename is logged once" {
   input = line_at("P1", "dock 3", "arrival", "2027-01-06T08:00:00Z")
