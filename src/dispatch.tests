@@ -130,7 +130,7 @@ fn Model.may_send(self, candidate: Scan) -> Bool {
     and @has_sender_for(candidate.parcel)
 }
 
-test "it sends all that the spec allows and nothing else" (
+test "the dispatcher sends all that the spec allows and nothing else" (
   senders: Senders,
   steps: List<(Parcel, Step)>,
 ) {
@@ -138,7 +138,7 @@ test "it sends all that the spec allows and nothing else" (
 }
 
 // Each step that's drawn comes after enough rejections to park its parcel, and scans are repeated.
-test "it does so too when parcels are often parked" (
+test "the dispatcher sends just what the spec allows when parcels are often parked" (
   senders: Senders,
   steps: List<(Parcel, Step)>,
 ) {

@@ -53,7 +53,8 @@ test "a record that doesn't fit is reported, and not skipped"
   expect read("state") fails error.Error { cause: :damaged, .. }
 }
 
-test "so is a record that can't be decoded" with Fs, Disk, FileInfo, FileControl = FakeDisk.new() {
+test "a record that can't be decoded is reported, and not skipped"
+    with Fs, Disk, FileInfo, FileControl = FakeDisk.new() {
   var (journal, _) = open("state")
   journal.log.append("not a record")
   expect read("state") fails error.Error { cause: :damaged, .. }
@@ -120,7 +121,7 @@ test "whatever fails during a compaction, what was saved is kept" with scenarios
   })
 }
 
-test "those rounds do compact the journal" with scenarios {
+test "the rounds that the compaction tests save do compact the journal" with scenarios {
   scenarios.run(save_rounds, autostart: false, () => {
     expect run_command("1").exit_code == 0 and count_files_containing(scan("c", 1).id) == 1
     expect run_command("4").exit_code == 0 and count_files_containing(scan("c", 1).id) == 0

@@ -5,7 +5,7 @@ import ./scans { Scan }
 // Generated steps choose among a few parcels, so that they often meet.
 pub type Parcel = a | b | c
 
-// A line of input. The other helpers here are short for this one.
+// A line of input. The other functions here are short for this one.
 pub fn line_at(
   parcel: Str,
   place: Str,

@@ -17,7 +17,7 @@ test "a scan is posted once, with its identifier as the key" {
   expect json.decode<Scan>(http.sent[0].body) == sample
 }
 
-test "the service's verdicts" {
+test "a 200 or a 201 that names the scan acknowledges it, and a 422 rejects it" {
   expect answer_with(each(200, 201), `{"accepted":"id1"}`) is :acknowledged
   expect answer_with(422, `{"rejected":"id1","reason":"unknown parcel"}`)
     is :rejected(Rejection { reason: "unknown parcel", .. })
@@ -77,12 +77,12 @@ test "an answer that doesn't name the scan is an outage, whatever its status" {
     is :unavailable(_)
 }
 
-test "so is one whose status contradicts its body" {
+test "an answer whose status contradicts its body is an outage" {
   expect answer_with(each(200, 400, 500), `{"rejected":"id1"}`) is :unavailable(_)
   expect answer_with(each(202, 422, 500), `{"accepted":"id1"}`) is :unavailable(_)
 }
 
-test "so is a call that ends with no answer" {
+test "a call that ends with no answer is an outage" {
   answer: web.SendResult = each(:timed_out, :canceled(none), :canceled(422))
   expect outcome_of(answer, "id1", Moment.epoch()) is :unavailable(_)
 }

@@ -37,7 +37,7 @@ test "a release that's confirmed has replaced the drop, wherever the worker was 
   })
 }
 
-test "so has one that was under way as a worker started, and that worker acts on it" {
+test "a release that's confirmed as a worker starts replaces the drop, and is carried out" {
   at_depot(() => {
     park(lines_at("P", "1 2") + lines_at("Q", "1"), "1")
     Peers.refused.clear()

@@ -35,7 +35,7 @@ test "scans are renamed as they come in, and each rename is logged once" {
   })
 }
 
-test "a scan that's already held keeps its place" {
+test "a scan that's already held isn't renamed" {
   at_depot(() => {
     park(first_parcel + second_parcel, "nowhere")
     option = `--rename "nowhere=dock 3"`

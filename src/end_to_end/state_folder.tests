@@ -95,7 +95,7 @@ test "a stop prints every scan that's held if the folder no longer has them" {
   })
 }
 
-test "so does a run that ends with its input" {
+test "a run that ends with its input prints every scan that's held if its folder is gone" {
   at_depot(() => {
     Peers.refused.add("B1")
     process = start_worker(lines("B1 B2"))
