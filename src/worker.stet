@@ -4,12 +4,12 @@ part worker/input, worker/requests, worker/saving, worker/senders, worker/stop
 import backoff
 import client
 import error
-import io
 import queue
 import tasks
 import ./backlog { Change }
 import ./dispatch { Call, Dispatcher, Outcome }
 import ./half_line
+import ./inbox { Inbox }
 import ./intake { Intake }
 import ./journal { Journal }
 import ./outages { OutageLog }
@@ -34,12 +34,10 @@ type Worker {
   journal: Journal,
   dispatcher: Dispatcher,
   intake: Intake,
+  inbox: Inbox,
   renames: Renames,
   logged_renames: Set<Text> = Set(),  // by old place
   delivered: Int = 0,
-  next_request_check: MonotonicTime = MonotonicTime.distant_past(),
-  is_locked_out: Bool = false,    // whether a command kept it from its last check for requests
-  request_lock: io.Lock? = none,  // held until the requests that were taken have been saved
   outages: OutageLog = OutageLog.new(),
   printout: Printout? = none,  // none until a save has failed during the stop
 }
@@ -73,6 +71,9 @@ pub fn run(
   claim never uses Dispatcher.withdraw except [Worker.carry_out]
   claim never uses Worker.carry_out except [Worker.take_requests]
 
+  // A request is only removed by this one, which requires that its effect has been saved.
+  claim never uses requests.remove except [Worker.finish_requests]
+
   // A call only starts from the dispatcher's choice, and only ends by a sender's answer.
   claim never uses Dispatcher.start_next except [Worker.start_calls]
   claim never uses Calls except [Worker.start_calls, send_scans]
@@ -83,7 +84,14 @@ pub fn run(
   (log, saved) = tasks.uncanceled(forever, () => journal.open(folder))
   unfinished = tasks.uncanceled(forever, () => half_line.withdraw(folder))
   dispatcher = Dispatcher.new(saved, senders, Clock.monotonic())
-  var worker = Worker { folder, journal: log, dispatcher, intake: Intake.new(unfinished), renames }
+  var worker = Worker {
+    folder,
+    journal: log,
+    dispatcher,
+    intake: Intake.new(unfinished),
+    inbox: Inbox.new(folder),
+    renames,
+  }
 
   with Calls = queue.Queue<Call>.new(senders), Answers = queue.Queue<Answer>.new(senders) {
     // The connections close first, since they may have every file descriptor that's to be had.
@@ -111,9 +119,10 @@ fn Worker.work(edit self) {
   while not is_stopping() {
     handled = @take_requests()
     if not @save_when_possible() { return }
-    @request_lock = none
-    @remove_requests(handled)
-    if @intake.state is not :open and not @is_locked_out and @dispatcher.is_idle() { return }
+    @finish_requests(handled)
+    if @intake.state is not :open and not @inbox.is_locked_out() and @dispatcher.is_idle() {
+      return
+    }
 
     @start_calls()
     @take_input(@wait_for_news())
@@ -147,7 +156,7 @@ fn Worker.wait_for_news(self) -> Stdin.read {
 
   is_reading = @intake.state is :open
   next_retry = @dispatcher.next_due() else MonotonicTime.distant_future()
-  pause = min(next_retry, @next_request_check) - Clock.monotonic()
+  pause = min(next_retry, @inbox.next_check) - Clock.monotonic()
   (input, _, _) = tasks.race(
     () => read_input(is_reading),
     () => queue.wait_for_item(answers),

@@ -1,9 +1,6 @@
 // Carries out the operator's requests.
 part of worker
 
-const request_check_interval = 1s
-const lock_retry_interval = 50ms
-
 // Does what the operator has asked for, and returns the requests that are finished with.
 fn Worker.take_requests(edit self) -> Set<Text> {
   claim before Worker.carry_out(_, parcel, request) {
@@ -15,40 +12,18 @@ fn Worker.take_requests(edit self) -> Set<Text> {
       and found == request
   }
 
-  now = Clock.monotonic()
-  if now < @next_request_check { return Set() }
-  @next_request_check = now + request_check_interval
-  @is_locked_out = false
-  lock = requests.lock(@folder, wait: 0s) catch e {
-    @is_locked_out = e.reason is :busy
-    if @is_locked_out {
-      @next_request_check = now + lock_retry_interval
-    } else {
-      @put_off_requests(e)
-    }
-
-    return Set()
-  }
-
-  var names = requests.waiting(@folder) catch e {
-    @put_off_requests(e)
-    return Set()
-  }
-
+  var names = @inbox.check()
   if names.is_empty() { return names }
-  @request_lock = lock
   requested = @dispatcher.backlog.lanes.filter_map((parcel, lane) => {
     requests.find(lane, names).map(name => (copy parcel, copy name))
   })
 
   for (parcel, name) in requested {
-    request = requests.read(@folder, name) catch e {
-      @put_off_requests(e)
-      names.swap_remove(name)
-      continue
+    if @inbox.read(name) is some(request) {
+      @carry_out(parcel, request)
+    } else {
+      names.swap_remove(name)  // It's left for the operator to replace.
     }
-
-    @carry_out(parcel, request)
   }
 
   names
@@ -87,18 +62,9 @@ fn Worker.carry_out(edit self, parcel: Str, request: Request) {
   @dispatcher.withdraw(withdrawal, Clock.monotonic())
 }
 
-fn Worker.remove_requests(edit self, names: Set<Text>) {
-  proved require @dispatcher.unsaved.is_empty()  // Otherwise a crash could lose the request.
+fn Worker.finish_requests(edit self, handled: Set<Text>) {
+  proved require @dispatcher.unsaved.is_empty()  // Otherwise a crash could lose a request.
   claim identical(@dispatcher, old @dispatcher)
 
-  for name in names {
-    requests.remove(@folder, name) catch e { return @put_off_requests(e) }
-  }
-}
-
-// Trouble with the requests mustn't stop the other parcels, so it's only logged.
-fn Worker.put_off_requests(edit self, trouble: io.Error) {
-  if trouble.reason is :canceled { return }
-  Log.line("can't handle release requests: {trouble}")
-  @next_request_check = Clock.monotonic() + 1m
+  @inbox.finish(handled)
 }
