@@ -18,14 +18,7 @@ fn Worker.save_when_possible(edit self) -> Bool {
 
   var is_paused = false
   loop {
-    {
-      @save()
-
-      // Nothing may go out on the strength of a withdrawal that a power cut could undo.
-      if not @dispatcher.backlog.history.entries.is_empty() {
-        tasks.uncanceled(forever, () => @journal.secure())
-      }
-    } catch e {
+    @make_safe_to_send() catch e {
       if not is_paused { Log.line("can't save, so forwarding is paused: {e}") }
       is_paused = true
       if tasks.sleep(save_retry_interval) is :woke { continue }
@@ -35,6 +28,14 @@ fn Worker.save_when_possible(edit self) -> Bool {
     if is_paused { Log.line("saving works again") }
     return true
   }
+}
+
+// Nothing may go out on the strength of a withdrawal that a power cut could undo. Saving isn't
+// enough for that, since a worker that was killed may have left one in the journal unsynced.
+fn Worker.make_safe_to_send(edit self) {
+  @save()
+  has_withdrawals = not @dispatcher.backlog.history.entries.is_empty()
+  if has_withdrawals { tasks.uncanceled(forever, () => @journal.secure()) }
 }
 
 fn Worker.save(edit self) {
