@@ -29,23 +29,27 @@ fn Worker.add(edit self, take arrived: List<Scan>) {
     invariant @dispatcher.backlog.history.entries == old @dispatcher.backlog.history.entries
     invariant has_added((old arrived)[..at], old self, self)
 
-    scan = @rename(original)
-    prove if not @dispatcher.backlog.history.is_withdrawn((old arrived)[at]) {
-      scan == (old @renames).apply((old arrived)[at])
+    // Its new place would hide that it's withdrawn, so this has to come before the rename.
+    if @dispatcher.backlog.history.is_withdrawn(original) {
+      log_ignored(original)
+      continue
     }
 
+    scan = @rename(original)
+    prove scan == (old @renames).apply((old arrived)[at])
     if @dispatcher.backlog.history.is_withdrawn(scan) {
-      Log.line("ignored {scan.parcel}: scan {scan.id} was withdrawn")
+      log_ignored(scan)
     } else {
       @dispatcher.add(scan, now)
     }
   }
 }
 
-fn Worker.rename(edit self, take scan: Scan) -> Scan {
-  // With a new place, a withdrawn scan wouldn't be recognized, and would go out after all.
-  if @dispatcher.backlog.history.is_withdrawn(scan) { return scan }
+fn log_ignored(scan: Scan) {
+  Log.line("ignored {scan.parcel}: scan {scan.id} was withdrawn")
+}
 
+fn Worker.rename(edit self, take scan: Scan) -> Scan {
   if @renames.places.get(scan.place) is some(place) and not @logged_renames.has(scan.place) {
     Log.line("renaming {scan.place} to {place}")
     @logged_renames.add(scan.place)
