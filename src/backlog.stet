@@ -33,6 +33,15 @@ pub data Lane { scans: Deque<Scan> = Deque(), rejections: List<Rejection> = [] }
 
 pub fn Lane.is_parked(self) -> Bool { @rejections.size >= max_rejections }
 
+// Why a parcel is parked: its rejected scan, and the latest rejection of that.
+pub data Parking { scan: read Scan, rejection: read Rejection }
+
+pub fn Lane.parking(self) -> Parking {
+  require @is_parked()
+
+  Parking { scan: @scans[0], rejection: @rejections[@rejections.size - 1] }
+}
+
 pub type Backlog {
   pub readonly lanes: Map<Text, Lane> = Map(),
   pub readonly history: History = History.new(),

@@ -2,7 +2,7 @@
 import error
 import io
 import json { Json }
-import ./backlog { Backlog, Lane }
+import ./backlog { Backlog, Lane, Parking }
 import ./choice { Choice, Filter }
 import ./journal
 import ./requests { Request }
@@ -48,8 +48,7 @@ pub fn print_status(folder: Path, filter: Filter) {
   Console.line("scans kept: {saved.scan_count()}, parcels parked: {saved.parked_count()}")
   for parcel in filter.parcels(saved) {
     lane = saved.lanes[parcel]
-    scan = lane.scans[0]
-    rejection = lane.rejections.last() else panic("a parked parcel has been rejected")
+    Parking { scan, rejection } = lane.parking()
     note: LogLine = if requests.find(lane, waiting) is some(name) {
       note_on(folder, name)
     } else {

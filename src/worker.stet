@@ -6,7 +6,7 @@ import client
 import error
 import queue
 import tasks
-import ./backlog { Change }
+import ./backlog { Change, Parking }
 import ./dispatch { Call, Dispatcher, Outcome }
 import ./half_line
 import ./inbox { Inbox }

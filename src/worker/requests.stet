@@ -50,15 +50,9 @@ fn Worker.carry_out(edit self, parcel: Str, request: Request) {
     return Log.line("released {parcel}")
   }
 
-  lane = @dispatcher.backlog.lanes[parcel]
-  rejection = lane.rejections.last() else panic("a parked parcel has been rejected")
-  withdrawal = Withdrawal {
-    scan: lane.scans[0],
-    reason: rejection.reason,
-    at: Clock.now(),
-    corrected: request.replacement(lane.scans[0]),
-  }
-
+  Parking { scan, rejection } = @dispatcher.backlog.lanes[parcel].parking()
+  corrected = request.replacement(scan)
+  withdrawal = Withdrawal { scan, reason: rejection.reason, at: Clock.now(), corrected }
   @dispatcher.withdraw(withdrawal, Clock.monotonic())
 }
 
