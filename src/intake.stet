@@ -1,23 +1,22 @@
 // Turns standard input into scans, a chunk at a time.
 import streams
 import system
+import ./half_line { HalfLine }
 import ./scans { Scan }
 
 // `stopped` means that the worker shut down before the input ended.
 pub type State = open | ended | broken | stopped
 
-// `half_line` is what shutdowns have cut off since the last whole line, with a newline between one
-// run's piece and the next. Each piece may carry on from the one before it, or begin other input.
 pub type Intake {
   pub readonly state: State = :open,
   pub readonly skipped_lines: Int = 0,
   pub readonly is_mid_line: Bool = false,
-  pub readonly half_line: List<u8>,
+  pub readonly half_line: HalfLine,
   lines: streams.LineReader,
 }
 
-pub fn Intake.new(take half_line: List<u8> = []) -> Intake {
-  Intake { half_line, lines: streams.LineReader.new(system.no_limit) }
+pub fn Intake.new(take unfinished: HalfLine = HalfLine {}) -> Intake {
+  Intake { half_line: unfinished, lines: streams.LineReader.new(system.no_limit) }
 }
 
 // Returns the scans that this read completes. A line that isn't a scan is logged and skipped.
@@ -42,7 +41,7 @@ pub fn Intake.stop(edit self) -> List<Scan> {
   Log.line("stopped reading after line {@lines.number}")
   found = @scans_in([])
   if not @half_line.is_empty() {
-    Log.line("the next line is unfinished: {@pieces().join("").utf8_lossy()}")
+    Log.line("the next line is unfinished: {@half_line.joined().utf8_lossy()}")
   }
 
   found
@@ -68,18 +67,18 @@ fn Intake.take_line(edit self) -> Scan? {
   if not @half_line.is_empty() {
     if @finish_half_line() is some(scan) { return scan }
     if is_cut_off {
-      @half_line = concat([@half_line, "\n", @lines.line()])
+      @half_line.pieces.push(@lines.line())
       return none
     }
 
-    @drop_half_line(@pieces().join(""))
+    @drop_half_line(@half_line.joined())
   }
 
   line = @lines.line()
   if line.trim().is_empty() { return none }
   scans.parse(line) catch e {
     if is_cut_off {
-      @half_line = line
+      @half_line = HalfLine { pieces: [line] }
     } else {
       Log.line("skipped line {@lines.number} ({e}): {line.utf8_lossy()}")
       @skipped_lines += 1
@@ -92,7 +91,7 @@ fn Intake.take_line(edit self) -> Scan? {
 // Returns the scan that the current line completes. It may have begun with any of the pieces, or
 // after them all, so this tries each.
 fn Intake.finish_half_line(edit self) -> Scan? {
-  pieces = @pieces()
+  pieces = @half_line.pieces
   joined = concat([pieces.join(""), @lines.line()])
   var may_be_nested = false
   for first in 0..=pieces.size {
@@ -105,7 +104,8 @@ fn Intake.finish_half_line(edit self) -> Scan? {
 
     if may_be_nested and @state is :stopped {
       // The scan may be an extra field of a longer line, so that's kept, with the field emptied.
-      @half_line = concat([pieces[..first].join("\n"), `{}`])
+      @half_line.pieces.truncate(first)
+      @half_line.pieces[first - 1].extend(`{}`)
     } else {
       @drop_half_line(joined[..start])
     }
@@ -116,15 +116,13 @@ fn Intake.finish_half_line(edit self) -> Scan? {
   none
 }
 
-fn Intake.pieces(self) -> List<List<u8>> { @half_line.split('\n').map(piece => copy piece) }
-
 // `unused` is the part of it that didn't go into a scan.
 fn Intake.drop_half_line(edit self, unused: [u8]) {
   if not unused.is_empty() {
     Log.line("dropped an unfinished line, as this input doesn't finish it: {unused.utf8_lossy()}")
   }
 
-  @half_line.clear()
+  @half_line = HalfLine {}
 }
 
 fn Intake.next_line(edit self, edit chunk: List<u8>) -> Bool {

@@ -3,6 +3,9 @@ import ./samples { line, scan }
 
 with Log = FakeLog.new()
 
+// The next start's intake, which gets the half line by way of its file's format.
+fn Intake.restarted(self) -> Intake { Intake.new(half_line.decode(@half_line.encode())) }
+
 test "it makes no difference where the input is cut into chunks" (size: u8) {
   input = line("ä", 1) + "\n" + line("b", 1).replace("\n", "\r\n") + line("ä", 2).trim()
   var intake = Intake.new(), found = List<Scan>()
@@ -38,7 +41,7 @@ test "a line can be stopped at any byte, and finished by the next start" {
   cut = each(0..input.size)
   var before = Intake.new()
   found = before.accept(:ok(input[..cut])) + before.stop()
-  var after = Intake.new(before.half_line)
+  var after = before.restarted()
   expect found + after.accept(:ok(input[cut..])) == [scan("a \u{feff}ä", 1)]
   expect after.half_line.is_empty() and before.skipped_lines + after.skipped_lines == 0
 }
@@ -59,7 +62,7 @@ test "stops lose no line that was fed in whole, whatever was left unfinished bef
       if not piece.is_empty() { found.append(intake.accept(:ok(piece))) }
       found.append(intake.stop())
       expect intake.skipped_lines == 0
-      intake = Intake.new(intake.half_line)
+      intake = intake.restarted()
     }
 
     if writer.comes_back { found.append(intake.accept(:ok(concat([rest, "\n"])))) }
@@ -70,9 +73,9 @@ test "stops lose no line that was fed in whole, whatever was left unfinished bef
 
 test "a scan whose newline hasn't come is found once, wherever the line before it was left" {
   abandoned = line("a", 1).trim().bytes
-  var before = Intake.new(abandoned[..each(1..abandoned.size)])
+  var before = Intake.new(half_line.decode(abandoned[..each(1..abandoned.size)]))
   expect before.accept(:ok(copy line("b", 1).trim().bytes)) + before.stop() == [scan("b", 1)]
-  var after = Intake.new(before.half_line)
+  var after = before.restarted()
   expect after.accept(:ok(concat(["\n", line("b", 2)]))) == [scan("b", 2)]
   expect Log.lines.count(logged => logged.contains("dropped")) == 1
   expect not Log.lines.any(logged => logged.contains("b1"))
@@ -83,7 +86,7 @@ test "two stops don't lose a line that has another scan inside it" {
   var intake = Intake.new()
   for piece in [start, inner] {
     _ = intake.accept(:ok(copy piece.bytes)) + intake.stop()
-    intake = Intake.new(intake.half_line)
+    intake = intake.restarted()
   }
 
   expect intake.accept(:ok(concat([",", line("a", 1)[1..]]))) == [scan("a", 1)]

@@ -32,7 +32,7 @@ claim never uses requests.save except [operator.ask]
 claim never uses files except [
   files.read,
   half_line.save,
-  half_line.withdraw,
+  half_line.load_and_remove,
   journal.open,
   journal.Journal.save,
   journal.Journal.secure,

@@ -82,7 +82,7 @@ pub fn run(
 
   // A signal during a long replay has to lead to an orderly shutdown too, or input would be lost.
   (log, saved) = tasks.uncanceled(forever, () => journal.open(folder))
-  unfinished = tasks.uncanceled(forever, () => half_line.withdraw(folder))
+  unfinished = tasks.uncanceled(forever, () => half_line.load_and_remove(folder))
   dispatcher = Dispatcher.new(saved, senders, Clock.monotonic())
   var worker = Worker {
     folder,
