@@ -1,7 +1,7 @@
 // Turns standard input into scans, a chunk at a time.
 import streams
 import system
-import ./half_line { HalfLine }
+import ./half_line { Completion, HalfLine }
 import ./scans { Scan }
 
 // `stopped` means that the worker shut down before the input ended.
@@ -88,32 +88,16 @@ fn Intake.take_line(edit self) -> Scan? {
   }
 }
 
-// Returns the scan that the current line completes. It may have begun with any of the pieces, or
-// after them all, so this tries each.
+// Returns the scan that the current line completes, and lets go of the pieces that are done with.
 fn Intake.finish_half_line(edit self) -> Scan? {
-  pieces = @half_line.pieces
-  joined = concat([pieces.join(""), @lines.line()])
-  var may_be_nested = false
-  for first in 0..=pieces.size {
-    start = pieces[..first].sum(piece => piece.size)
-    scan = scans.parse(joined[start..]) catch e {
-      ends_too_soon = e.cause is :not_json and e.offset == joined.size - start
-      if ends_too_soon { may_be_nested = true }
-      continue
-    }
-
-    if may_be_nested and @state is :stopped {
-      // The scan may be an extra field of a longer line, so that's kept, with the field emptied.
-      @half_line.pieces.truncate(first)
-      @half_line.pieces[first - 1].extend(`{}`)
-    } else {
-      @drop_half_line(joined[..start])
-    }
-
-    return scan
+  Completion { scan, first_piece } = try @half_line.complete(@lines.line())
+  if @state is :stopped and @half_line.may_enclose(first_piece, @lines.line()) {
+    @half_line.empty_field(first_piece)
+  } else {
+    @drop_half_line(@half_line.pieces[..first_piece].join(""))
   }
 
-  none
+  scan
 }
 
 // `unused` is the part of it that didn't go into a scan.
