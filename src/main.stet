@@ -20,7 +20,7 @@ import ./half_line
 import ./journal
 import ./operator
 import ./renames { Renames }
-import ./requests { Request }
+import ./requests
 import ./scans { Correction, Event, Name }
 import ./tracking
 import ./worker
@@ -93,7 +93,7 @@ const needs_attention: u8 = 3
 fn run(folder: Path, options: Run) -> u8 {
   url = settings.parse_url(options.url.setting()) else return refuse("--url isn't an HTTP address")
   service = tracking.at(url) catch e { return refuse("--url can't be used: {e}") }
-  renames = options.renames() catch e { return cli.report(e) }
+  renames = options.renames()
   (summary, signal) = sockets.until_signal([:term, :int, :hup], grace, () => {
     worker.run(folder, service, options.senders, renames)
   })
@@ -142,31 +142,32 @@ fn Correct.correction(self) -> Correction {
 }
 
 // Refuses a command line that doesn't choose parcels in exactly one way.
-fn ask(folder: Path, request: Request, parcels: [Text], filter: Filter, all: Bool = false) -> u8 {
-  claim before operator.ask(_, choice, asked) {
-    asked == request and match choice {
-      :named(names) => names == parcels
-      :matching(wanted) => wanted == filter and (all or filter != Filter {})
-    }
-  }
-
+fn choose(parcels: [Text], filter: Filter, all: Bool = false) -> Choice {
   is_named = not parcels.is_empty()
   if Int(is_named) + Int(filter != Filter {}) + Int(all) != 1 {
-    return refuse("choose parcels in one way: by name, by --at and --reason, or by release --all")
+    fail invalid("choose parcels in one way: by name, by --at and --reason, or by release --all")
   }
 
-  operator.ask(folder, if is_named { :named(parcels) } else { :matching(filter) }, request)
-  0
+  if is_named { :named(parcels) } else { :matching(filter) }
+}
+
+// Whether the choice is the one that was typed. Only --all may choose every parked parcel.
+spec fn is_as_typed(choice: Choice, parcels: [Text], filter: Filter, all: Bool) -> Bool {
+  match choice {
+    :named(names) => names == parcels
+    :matching(wanted) => wanted == filter and (all or filter != Filter {})
+  }
 }
 
 fn perform(folder: Path, command: Command) -> u8 {
-  claim never uses operator.ask except [ask]
-  claim before ask(_, request, parcels, filter, all) {
+  // A request is of its command's own kind, and for the parcels that were chosen.
+  claim before operator.ask(_, choice, request) {
     match request {
-      :release => command == :release(parcels, filter, Release { all })
-      :drop => command == :drop(parcels, filter) and not all
-      :correct(correction) => command is :correct(named, wanted, options)
-        and (named, wanted, all) == (parcels, filter, false)
+      :release => command is :release(parcels, filter, options)
+        and is_as_typed(choice, parcels, filter, options.all)
+      :drop => command is :drop(parcels, filter) and is_as_typed(choice, parcels, filter, false)
+      :correct(correction) => command is :correct(parcels, filter, options)
+        and is_as_typed(choice, parcels, filter, false)
         and last Correct.correction(given) returned made
         and (given, made) == (options, correction)
     }
@@ -176,11 +177,12 @@ fn perform(folder: Path, command: Command) -> u8 {
     :run(options) => return run(folder, options)
     :status(filter) => operator.print_status(folder, filter)
     :history => operator.print_history(folder)
-    :release(parcels, filter, options) => return ask(folder, :release, parcels, filter, options.all)
-    :drop(parcels, filter) => return ask(folder, :drop, parcels, filter)
+    :release(parcels, filter, options) =>
+      operator.ask(folder, choose(parcels, filter, options.all), :release)
+    :drop(parcels, filter) => operator.ask(folder, choose(parcels, filter), :drop)
     :correct(parcels, filter, options) => {
-      correction = options.correction() catch e { return cli.report(e) }
-      return ask(folder, :correct(correction), parcels, filter)
+      correction = options.correction()
+      operator.ask(folder, choose(parcels, filter), :correct(correction))
     }
   }
 
@@ -202,5 +204,7 @@ fn read_options() -> Options {
 
 fn main() -> u8 {
   options = read_options() catch e { return cli.report(e) }
-  perform(options.state.path(), options.command) catch e { io.report(failed, "forwarder: {e}") }
+  perform(options.state.path(), options.command) catch e {
+    if e is cli.Error(refusal) { cli.report(refusal) } else { io.report(failed, "forwarder: {e}") }
+  }
 }
