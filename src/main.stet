@@ -189,17 +189,22 @@ fn perform(folder: Path, command: Command) -> u8 {
   0
 }
 
+// Refuses an option that's given twice, other than --rename.
 fn read_options() -> Options {
   options = cli.read<Options>("forwarder", reject_repeats: true)
-
-  // `reject_repeats` doesn't cover flags, and --help would call a List of them repeatable.
-  words = Env.args()
-  end = words.find_where(word => word == "--") else words.size
-  if options.command is :release(_, _, _) and words[..end].count(word => word == "--all") > 1 {
+  if options.command is :release(_, _, _) and times_given("--all") > 1 {
     fail invalid("--all was given twice")
   }
 
   options
+}
+
+// The options library only refuses the repeat of an option that takes a value, so a flag has to be
+// counted here. The library could count it, but --help would then say that it can be repeated.
+fn times_given(flag: Str) -> Int {
+  words = Env.args()
+  options_end = words.find_where(word => word == "--") else words.size  // Parcels' names follow.
+  words[..options_end].count(word => word == flag)
 }
 
 fn main() -> u8 {
