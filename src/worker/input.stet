@@ -32,6 +32,7 @@ fn Worker.add(edit self, take arrived: List<Scan>) {
     // Its new place would hide that it's withdrawn, so this has to come before the rename.
     if @dispatcher.backlog.history.is_withdrawn(original) {
       log_ignored(original)
+      prove has_added((old arrived)[..at + 1], old self, self)
       continue
     }
 

@@ -104,6 +104,8 @@ spec fn Worker.is_all_saved_or_printed(self) -> Bool {
 }
 
 fn Worker.try_to_save(edit self) -> error.Error? {
+  claim if result is none { @dispatcher.unsaved.is_empty() }
+
   @save() catch e { return e }
   none
 }
