@@ -29,6 +29,7 @@ class Service(http.server.ThreadingHTTPServer):
 class Handler(http.server.BaseHTTPRequestHandler):
     protocol_version = "HTTP/1.1"
     disable_nagle_algorithm = True
+    wbufsize = -1  # Each answer goes out in one write, which is quicker.
 
     def do_POST(self):
         if self.path != "/scans":
