@@ -1,11 +1,16 @@
 # Parcel Scan Forwarder
-A worker that reads parcel scans on standard input and posts them to a tracking service, with
-several senders at once and in order for each parcel. It retries failed calls, parks a parcel whose
-scan keeps being rejected, and keeps everything unacknowledged on disk for the next start.
+At a parcel depot, every arrival, sorting and departure produces a *scan*, which records where a
+parcel was and when. This program reads those scans on standard input and posts them to a tracking
+service. It makes several calls at once, and keeps each parcel's scans in order.
+
+It retries a call that fails. If the service keeps rejecting a scan, it *parks* that parcel until
+the operator steps in, and goes on with the others. Every scan that the service hasn't acknowledged
+is kept in a *state folder*, so the next start carries on from there.
 
 ## Running it
-Build it with `stet release -o out/forwarder`, and ship the whole of out/. Then try it against the
-stand-in service, which rejects any scan from the place "nowhere":
+Build it with `stet release -o out/forwarder`, and ship the whole of out/. Its `run` command is the
+*worker*, which does the forwarding. This example tries it against the stand-in service, which
+rejects any scan from the place "nowhere":
 
 ```sh
 python3 test/tracking_service.py 8080 &
@@ -23,31 +28,15 @@ kill $!
 ```
 
 Each line of input is one scan. `event` is `arrival`, `sorting` or `departure`, and `time` is in
-RFC 3339. A line whose parcel or place has an unpaired surrogate escape, such as `\udce9`, isn't a
-scan, and is logged and skipped. `--senders N` sets how many calls may be in flight, which is 8 by
-default.
+RFC 3339. A line that isn't a scan is logged and skipped, and so is one whose parcel or place has an
+unpaired surrogate escape, such as `\udce9`. `--senders N` sets how many calls may be in flight,
+from 1 to 1,000. The default is 8.
 
 `run` stops at SIGTERM, SIGINT or SIGHUP, or once its input has ended and all that's left is parked.
 Each scan is saved as it's read, during a stop too, so a kill, a second Ctrl-C or a power cut only
 loses input that the worker was still taking in. Input can safely be fed in again, since a scan's
-identifier is a hash of what it says.
-
-**A stop can leave unread lines in a busy pipe,** and still exit with 0. The log gives the last line
-that was read, and later ones have to be fed in again unless the next start reads the same pipe.
-
-A stop in the middle of a line saves that half for the next start. **Input that starts mid-line can
-be joined to another line's saved half,** and make a scan that never happened. So begin any new
-input with a whole line.
-
-To move or back up the state folder, stop the worker and copy the folder whole. **An incomplete copy
-can lose scans with no error.**
-
-As a run ends, it reads its state back. If the folder no longer has what was saved, the worker logs
-that, and prints every scan that it holds on standard output, parked ones too, as input for the next
-start. It then ends by its signal, or with 1 if none came. Its last message counts those scans. If
-there are more lines, a failed save had printed the first ones, so leave those out. **The worker may
-not notice any sooner, and doesn't restore the folder, the rejections or the history.** A kill
-before then loses the scans.
+identifier is a hash of what it says. Before you run it on a live feed, read the
+[warnings](#warnings).
 
 | Exit code | Meaning |
 |-|-|
@@ -83,9 +72,6 @@ unless a correction gives that very scan.
 `history` prints every withdrawal that has been carried out, oldest first, one JSON object to a
 line. It has `action` ("dropped" or "corrected"), `at`, the latest rejection's `reason`, the `scan`
 that was sent and, for a correction, the new one in `to`.
-
-When you upgrade from a version without `drop` and `correct`, restart the worker before you use
-them. An older worker takes any request for a release, and can't open a folder with a withdrawal.
 
 ## Renaming a place
 If a scanner keeps reporting the wrong place, give `run` a `--rename OLD=NEW` for each such place:
@@ -130,121 +116,86 @@ limited, and can still delay others.
 A failing scan is never parked, and `status` doesn't list it. If it keeps failing while other scans
 are acknowledged, the log names it once, as `failing PARCEL: scan ID: REASON`.
 
+## Warnings
+**A stop can leave unread lines in a busy pipe,** and still exit with 0. The log gives the last line
+that was read, and later ones have to be fed in again unless the next start reads the same pipe.
+
+A stop in the middle of a line saves that half for the next start. **Input that starts mid-line can
+be joined to another line's saved half,** and make a scan that never happened. So begin any new
+input with a whole line.
+
+To move or back up the state folder, stop the worker and copy the folder whole. **An incomplete copy
+can lose scans with no error.**
+
+As a run ends, it reads its state back. If the folder no longer has what was saved, the worker logs
+that, and prints every scan that it holds on standard output, parked ones too, as input for the next
+start. It then ends by its signal, or with 1 if none came. Its last message counts those scans. If
+there are more lines, a failed save had printed the first ones, so leave those out. **The worker may
+not notice any sooner, and doesn't restore the folder, the rejections or the history.** A kill
+before then loses the scans.
+
+When you upgrade from a version without `drop` and `correct`, restart the worker before you use
+them. An older worker takes any request for a release, and can't open a folder with a withdrawal.
+
 ## What's proved, and what's tested
-The *backlog* is the scans that are held, with their rejections and the history. The *scheduler*
-hands scans out to the senders, each when its parcel's *turn* is due. The *journal* keeps the
-backlog's changes on disk, and a *compaction* rewrites it to take less room.
+### Proved for every input
+`stet prove --list-claims` prints each claim in full. These are the main ones.
 
-**Proved, for every input**
+- **Order.** The only scan of a parcel that's handed out for sending is its oldest, and never while
+  that parcel has a call in flight or is parked. A scan joins at the back of its parcel's queue, and
+  only leaves when it's acknowledged or withdrawn.
+- **Saving.** Every scan that's read is taken in, unless it's withdrawn. Every change has been
+  appended to the *journal*, which is the log in the state folder, before anything more is handed
+  out. The worker only waits for more input when each change is saved or, in a stop, counted as
+  printed.
+- **Stopping.** A run only succeeds if it has read its journal back, and found just the scans,
+  rejections and history that it holds in memory.
+- **Outages.** An outage never parks a parcel. An answer is an acknowledgment or a rejection exactly
+  when it has the status in the table above, and its text is a verdict that names the scan.
+- **Parking.** A parked parcel stays parked until it's released or its rejected scan is withdrawn.
+  It takes no sender, and what happens to one parcel changes no other's scans or when they're due.
+- **Taking turns.** A scan is handed out whenever one is due and there's room for its call, and the
+  one that has been due for longest goes first. A retry is due within a minute. With two or more
+  senders, failing scans never have more than half of them.
+- **Requests.** Only `release`, `drop` and `correct` make requests, each of its own kind and for the
+  parcels that were chosen. A command requests nothing unless it has a request for every one of
+  them. The worker only releases a parcel, or withdraws a scan, as a request for that parcel says.
+- **Withdrawals.** A withdrawal takes out every copy of a parked parcel's rejected scan and nothing
+  else, and joins the history once, for good. A scan is never handed out while it's withdrawn.
+- **Renaming.** A scan is only renamed as it comes in, and only if its place is an OLD. It keeps its
+  position, and only its place and identifier change.
 
-Order and parking (src/dispatch.stet, src/backlog.stet):
-- The scheduler only hands out a parcel's oldest unacknowledged scan, and never while that parcel
-  has a call in flight or is parked.
-- Scans join their parcel's queue at the back. Unless it's withdrawn, one only leaves from the
-  front, unchanged, when its call is acknowledged. An answer, a release or a withdrawal for one
-  parcel changes no other's scans.
-- An outage leaves the backlog as it was, so only rejections can park a parcel. An answer counts as
-  an acknowledgment or a rejection exactly when it has the status in the table above, and its text
-  decodes as a verdict that names the scan (src/tracking.stet). Turning its bytes into text, that
-  any reason will do, which reason is kept, and that it takes three rejections are only tested.
-- A parked parcel stays parked until it's released or its rejected scan is withdrawn.
+The worker also checks as it runs that each answer is for a call in flight, and that its queues have
+room. If a check failed, it would panic, and the next start would resume from the journal.
 
-Requests and withdrawals (src/operator.stet, src/choice.stet, src/worker.stet, src/backlog.stet):
-- Only `release`, `drop` and `correct` make requests, each of its own kind, and for parcels that it
-  was given or that its options chose. `--at` and `--reason` choose exactly the parked parcels that
-  match. That `correct` passes on the values that were typed is only tested.
-- A command makes no request unless it has found one for each parcel, and no correction if a scan
-  would stay the same. It only succeeds if it made them all. It prints nothing until after its last
-  request, except to log a long wait for its turn. Finding the right request for each parcel is only
-  tested.
-- The worker only releases a parcel, or withdraws a scan, as a request that it has just read for
-  that parcel says. It's only tested that every request is carried out, reads back as it was made,
-  replaces a waiting one, and can't apply again if the parcel is parked again.
-- A withdrawal is of a parked parcel's rejected scan. It takes out every copy of that scan and
-  nothing else, and puts any corrected scan at the front with no rejections. That scan differs only
-  as the request says. Its identifier is only tested.
-- Each withdrawal joins the history once, as it's carried out, and nothing leaves the history.
-- A scan is withdrawn from then until a correction gives that very scan. Meanwhile it isn't held,
-  and the scheduler never hands it out.
+### Only tested
+The proofs cover the program's decisions. These jobs around them are only tested:
 
-Renaming (src/renames.stet, src/worker.stet):
-- A set of renames is refused exactly when an OLD is given twice, or a NEW is also an OLD. Splitting
-  the option's values, checking their places, and that the worker uses the ones that were typed, are
-  only tested.
-- A scan at an OLD becomes what a correction to its NEW would give, and only its place and
-  identifier change. Any other scan stays just as it was. The new identifier's value is only tested.
-- A scan is only renamed as it comes in, and keeps its position. One that's already withdrawn, as it
-  was read or as it's renamed, isn't taken in. Once it's in, a renamed scan isn't a copy of the
-  original, so it still goes out if the original is dropped later.
+- **Input:** reading scans, making their identifiers, and saving and joining half lines.
+- **The disk:** that Stet's server/wal writes each record and gives it back in order, that a rewrite
+  of the journal keeps the history's order across parcels, and that other people's files are left
+  alone.
+- **Failed saves:** waiting one out, printing the scans that a stop can't keep, and that an
+  untouched folder isn't taken for a lost one.
+- **Calls:** that each scan and answer passes between the worker's loop and its senders just once,
+  turning an answer's bytes into text, which reason is kept, and that parking takes three
+  rejections.
+- **Time:** the 10 s limit, how the waits grow, the senders' rests, that the worker keeps to the
+  right time and number of senders, and that each failing scan gets its turn. Nothing is proved of
+  how long a scan waits for a sender, and scans that are being rejected may take them all until
+  they're parked.
+- **Requests:** that a command finds the right request for each parcel, and that it reads back as it
+  was made, replaces a waiting one, and is carried out just once.
+- **The command line:** reading the options and passing on the values that were typed, signals, the
+  code that the program exits with, the log, and what `status` and `history` print.
 
-Taking turns (src/dispatch.stet, src/turn_queue.stet, src/worker.stet):
-- Every parcel that has scans and isn't parked is either in flight or has a turn to come. The
-  scheduler hands out a scan whenever a turn is due and there's room for its call, and of those
-  turns it takes the one that has been due for longest.
-- With two or more senders, it never has more calls in flight for failing scans than half of the
-  senders. Any other scan only needs a free sender. A scan counts as failing exactly when its last
-  call in this run ended in an outage. That the senders' rests between failing scans delay no other
-  scan is only tested.
-- A parcel's first scan, the scan after an acknowledgment or a withdrawal, a released parcel and, at
-  a start, every parcel that isn't parked are due at once. A retry is due within a minute. Nothing
-  that happens to one parcel changes when another's turn is due. That the worker gives the scheduler
-  the right time and number of senders, and wakes when a turn is due, is only tested.
-- Nothing is proved of how long a due turn waits for a sender, and scans that are being rejected may
-  take them all until they're parked. That each failing scan gets its turn is only tested.
-- Unless it's stopped or a save fails, the worker goes on until its input is over and all that's
-  left is parked. That it waits out a failed save is only tested.
+### The tests
+`stet test` runs the tests in src/, and `--scripts` adds those in test/.
 
-Sending (src/worker.stet, src/tracking.stet):
-- Only scans that the scheduler handed out are queued for the senders. A sender posts the scan that
-  it took, with that scan's identifier as the key, and reports the outcome for that scan's parcel.
-  That every scan and answer gets through the queues, just once, is only tested.
-
-Saving (src/worker.stet, src/journal.stet, src/backlog.stet):
-- Every scan that the input's reader returns joins the changes to save, in order and with any
-  rename, unless it's withdrawn. A shutdown stops reading and takes the waiting answers before its
-  last save.
-- Before a scan is handed out, and before a shutdown succeeds, every change has been appended to the
-  journal without an error. Those changes lead from the backlog that the worker started with to the
-  one in memory, with the same scans, identifiers, rejections and withdrawals, in the same order for
-  each parcel. So a withdrawal is saved before anything more goes out.
-- Each record in the journal reads back as it was written, and has the effect that its changes had.
-  One that can't be decoded, or doesn't fit the backlog, is refused.
-- A compaction lists changes that build the same backlog from an empty one, with each parcel's
-  withdrawals. That it keeps the order between different parcels' withdrawals is only tested.
-- A shutdown only succeeds once it has passed the reader's unfinished line on to be saved. Saving
-  that line, and joining it to its other half, are only tested.
-- These proofs stop at Stet's server/wal. That each listed change is written to it, and that a start
-  gets every record back in order, is only tested.
-- The worker only waits for more input when no change is unsaved or, in a stop, when it has counted
-  every unsaved one as printed. The printing itself is only tested.
-- Every shutdown checks the folder: it only succeeds if it has read the journal back, and found just
-  the backlog that's in memory. That an untouched folder passes, and that the scans are printed if
-  it doesn't, are only tested.
-
-Given how the input ended, whether a signal came, and the counts of parked parcels and skipped
-lines, a run chooses the right exit code (src/main.stet). That those facts are right, that it then
-exits with that code, and the codes for other failures are only tested.
-
-Only the functions that keep the journal, the requests and the unfinished line can change a file.
-That they leave other people's files alone is only tested.
-
-**Checked as it runs:** that an answer is for a parcel with a call in flight, and that the queues
-have room. If one failed, the worker would panic, and the next start would resume from the journal.
-
-**Only tested,** besides what's named above: reading scans and making their identifiers, refusing
-repeated options, how the waits grow, the 10 s limit, signals, what `status` and `history` print,
-the log, and printing the scans that can't be saved.
-- src/main.tests runs the whole program against a fake service, with simulated outages, kills, power
-  cuts, failing disks and journals that are changed under the worker.
-- src/operator.tests does the same for `drop`, `correct`, `history` and `--rename`. It also races a
-  command with the worker, and with another command, at each file operation.
-- src/journal.tests aims those machine faults at a compaction, and compacts under a reader at each
-  of its file operations. It uses a small program in place of the worker, which only compacts after
-  4 MiB.
-- test/run.py runs the built program with real signals, compactions, a save that fails, a pipe that
-  outlives a worker, a release whose output is lost, too few file descriptors, and backlogs of
-  40,000 scans, one of which loses its folder.
-- test/corrections.py corrects 2,000 parcels, kills the worker twice, and compares `history` after
-  100,000 more scans.
-- test/renames.py renames places for 5,000 parcels, restarts the worker, and feeds them in again.
+- src/end_to_end/ runs the whole program against a fake service, with a file for each topic. It
+  simulates outages, kills, power cuts, failing disks, changed journals and racing commands.
+- A .tests file beside a module tests that module alone. src/journal.tests aims the machine's
+  faults at a rewrite of the journal, using a small program in place of the worker.
+- The scripts in test/ run the built program with real pipes, signals and files, and with up to
+  100,000 scans.
 - slow/failing_parcels.py, which is run by hand, gives it 2,000 parcels that always get a 500.
