@@ -90,7 +90,9 @@ be given twice, and no NEW may also be an OLD. If OLD starts with a dash, write 
 Scans that are already held keep their place, so those still need `correct`. The option isn't saved,
 and **the service only recognizes input that's fed in again if it's renamed the same way.** The same
 goes for the worker, with a renamed scan that you've since dropped or corrected. A rename never
-brings back a withdrawn scan: a line is ignored if its scan is withdrawn with either place.
+brings back a withdrawn scan: a line is ignored if its scan is withdrawn with either place. But once
+a renamed scan is held, it isn't a copy of the original, so it still goes out if the original is
+dropped later.
 
 ## The tracking service
 The worker sends `POST URL/scans`. The body is the scan with an `id` added, which is also in the
@@ -144,10 +146,10 @@ them. An older worker takes any request for a release, and can't open a folder w
 - **Order.** The only scan of a parcel that's handed out for sending is its oldest, and never while
   that parcel has a call in flight or is parked. A scan joins at the back of its parcel's queue, and
   only leaves when it's acknowledged or withdrawn.
-- **Saving.** Every scan that's read is taken in, unless it's withdrawn. Every change has been
-  appended to the *journal*, which is the log in the state folder, before anything more is handed
-  out. The worker only waits for more input when each change is saved or, in a stop, counted as
-  printed.
+- **Saving.** Once a line has been read as a scan, that scan is taken in unless it's withdrawn.
+  Every change has been appended to the *journal*, which is the record in the state folder, before
+  anything more is handed out. The worker only waits for more input when each change is saved or, in
+  a stop, counted as printed.
 - **Stopping.** A run only succeeds if it has read its journal back, and found just the scans,
   rejections and history that it holds in memory.
 - **Outages.** An outage never parks a parcel. An answer is an acknowledgment or a rejection exactly
